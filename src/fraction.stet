@@ -1,0 +1,90 @@
+// Exact fractions of any size.
+import big { Integer }
+
+// It's always in lowest terms, so `==` compares values.
+pub type Fraction { pub readonly top: Integer, pub readonly bottom: Integer }
+  claim @bottom.value() > 0
+
+pub Fraction is Equal
+
+// Returns true if `fraction` has the value top / bottom.
+pub spec fn has_value(fraction: Fraction, top: Int, bottom: Int) -> Bool {
+  fraction.top.value() * bottom == top * fraction.bottom.value()
+}
+
+pub fn gcd(a: Integer, b: Integer) -> Integer { a.magnitude.gcd(b.magnitude).to_integer() }
+
+// Returns the quotient, or none if the division isn't exact.
+pub fn exact_quotient(dividend: Integer, divisor: Integer) -> Integer? {
+  claim if result is some(quotient) {
+    divisor.value() != 0 and quotient.value() * divisor.value() == dividend.value()
+  }
+
+  division = try dividend.div_rem_floor(divisor)
+  if division.remainder.is_zero() { take division.quotient } else { none }
+}
+
+pub fn Fraction.whole(take number: Integer) -> Fraction {
+  claim result.top.value() == number.value() and result.bottom.value() == 1
+
+  Fraction { top: number, bottom: Integer.from_int(1) }
+}
+
+pub fn Fraction.from_int(number: Int) -> Fraction { Fraction.whole(Integer.from_int(number)) }
+
+pub fn Fraction.new(top: Integer, bottom: Integer) -> Fraction {
+  require not bottom.is_zero()
+  claim has_value(result, top.value(), bottom.value())
+
+  if bottom.to_int() == 1 { return Fraction.whole(top) }
+  size = gcd(top, bottom)
+  common = if bottom.negative { size.neg() } else { size }
+  Fraction {
+    top: exact_quotient(top, common) else panic("a common divisor divides the top"),
+    bottom: exact_quotient(bottom, common) else panic("a common divisor divides the bottom"),
+  }
+}
+
+pub fn Fraction.is_zero(self) -> Bool { @top.is_zero() }
+
+pub fn Fraction.is_whole(self) -> Bool { @bottom.to_int() == 1 }
+
+pub fn Fraction.negated(self) -> Fraction {
+  claim has_value(result, -@top.value(), @bottom.value())
+
+  Fraction { top: @top.neg(), bottom: @bottom }
+}
+
+pub fn Fraction.plus(self, other: Fraction) -> Fraction {
+  claim has_value(
+    result,
+    @top.value() * other.bottom.value() + other.top.value() * @bottom.value(),
+    @bottom.value() * other.bottom.value(),
+  )
+
+  Fraction(@top.mul(other.bottom).add(other.top.mul(@bottom)), @bottom.mul(other.bottom))
+}
+
+pub fn Fraction.times(self, other: Fraction) -> Fraction {
+  claim has_value(result, @top.value() * other.top.value(), @bottom.value() * other.bottom.value())
+
+  Fraction(@top.mul(other.top), @bottom.mul(other.bottom))
+}
+
+pub fn Fraction.reciprocal(self) -> Fraction {
+  require not @is_zero()
+  claim has_value(result, @bottom.value(), @top.value())
+
+  Fraction(@bottom, @top)
+}
+
+// Returns the largest fraction of which both are whole multiples, or 0 if both are 0.
+pub fn Fraction.common_measure(self, other: Fraction) -> Fraction {
+  Fraction(gcd(@top.mul(other.bottom), other.top.mul(@bottom)), @bottom.mul(other.bottom))
+}
+
+pub Fraction is Shown {
+  fn text(self) -> Text {
+    if @is_whole() { "{@top}" } else { "{@top}/{@bottom}" }
+  }
+}
