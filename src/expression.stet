@@ -1,0 +1,142 @@
+// Reads an expression as it was typed, without working anything out.
+import big { Integer }
+import scan { Scanner }
+import system
+import ./fraction { Fraction }
+
+pub type Expression =
+  | number(Fraction)
+  | negative(Expression)
+  | sum(List<Expression>)
+  | product(first: Expression, rest: List<Factor>)
+  | power(base: Expression, exponent: Int)
+  | root(Expression)
+
+pub data Factor { is_divisor: Bool, value: Expression }
+
+pub data Unreadable { column: Int, message: Text }
+
+const digits = ascii_set("0123456789")
+
+pub fn parse(text: Str) -> Expression {
+  var input = scan.new(text)
+  parse_all(edit input) catch e {
+    found = match e {
+      scan.ParseError(error) => error
+      TooDeep(_) => input.error("it's nested too deeply")
+    }
+
+    fail Unreadable { column: text[..found.offset].char_count() + 1, message: found.message }
+  }
+}
+
+fn parse_all(edit input: Scanner) -> Expression {
+  expression = parse_sum(edit input)
+  match input.skip_to_token() {
+    none => expression
+    some(')') => fail input.error("this bracket was never opened")
+    some(_) => fail input.error("expected +, -, * or /")
+  }
+}
+
+fn eat_any(edit input: Scanner, spellings: [Str]) -> Bool {
+  for spelling in spellings {
+    if input.eat_token(spelling) { return true }
+  }
+
+  false
+}
+
+fn eat_minus(edit input: Scanner) -> Bool { eat_any(edit input, ["-", "−"]) }
+
+fn parse_sum(edit input: Scanner) -> Expression {
+  var terms: List<Expression> = [parse_product(edit input)]
+  loop {
+    if input.eat_token("+") {
+      terms.push(parse_product(edit input))
+    } else if eat_minus(edit input) {
+      terms.push(:negative(parse_product(edit input)))
+    } else {
+      return if terms.size == 1 { terms.remove(0) } else { :sum(terms) }
+    }
+  }
+}
+
+// Returns true if what comes next is multiplied with no sign, as the root is in 2√3. A number
+// isn't, since 2 1/2 could be meant as two and a half.
+fn is_at_implied_factor(edit input: Scanner) -> Bool {
+  _ = input.skip_to_token()
+  ["(", "√", "sqrt"].any(start => input.rest.starts_with(start))
+}
+
+fn parse_product(edit input: Scanner) -> Expression {
+  first = parse_signed(edit input)
+  var rest = List<Factor>()
+  loop {
+    is_divisor = eat_any(edit input, ["/", "÷"])
+    if not is_divisor and not eat_any(edit input, ["*", "×", "·"]) {
+      if not is_at_implied_factor(edit input) { break }
+      if rest.last() is some(previous) and previous.is_divisor {
+        fail input.error("use brackets to show whether this is in the denominator")
+      }
+    }
+
+    rest.push(Factor { is_divisor, value: parse_signed(edit input) })
+  }
+
+  if rest.is_empty() { first } else { :product(first, rest) }
+}
+
+fn parse_signed(edit input: Scanner) -> Expression {
+  var is_negative = false
+  loop {
+    if eat_minus(edit input) {
+      is_negative = not is_negative
+    } else if not input.eat_token("+") {
+      break
+    }
+  }
+
+  value = parse_power(edit input)
+  if is_negative { :negative(value) } else { value }
+}
+
+fn parse_power(edit input: Scanner) -> Expression {
+  base = parse_atom(edit input)
+  if input.eat_token("²") { return :power(base, 2) }
+  if input.eat_token("³") { return :power(base, 3) }
+  if not eat_any(edit input, ["^", "**"]) { return base }
+
+  has_bracket = input.eat_token("(")
+  is_negative = eat_minus(edit input)
+  written = input.eat_word(digits)
+  if written.is_empty() or input.rest.starts_with(".") or has_bracket and not input.eat_token(")") {
+    fail input.error("an exponent has to be a whole number")
+  }
+
+  size = written.to_int() else fail input.error("this exponent is too large")
+  :power(base, if is_negative { -size } else { size })
+}
+
+fn parse_atom(edit input: Scanner) -> Expression {
+  max_depth 1000  // This keeps the stack from overflowing.
+
+  if eat_any(edit input, ["√", "sqrt"]) { return :root(parse_atom(edit input)) }
+  if not input.eat_token("(") { return :number(parse_number(edit input)) }
+
+  inside = parse_sum(edit input)
+  if not input.eat_token(")") { fail input.error("expected +, -, *, / or a closing bracket") }
+  inside
+}
+
+// A decimal stands for its exact value, so 0.33 is 33/100.
+fn parse_number(edit input: Scanner) -> Fraction {
+  whole = input.eat_word(digits)
+  has_point = input.eat(".")
+  places = input.eat_while(digits)
+  if has_point and places.is_empty() { fail input.error("expected a digit after the point") }
+
+  top = Integer.parse_decimal("{whole}{places}", system.no_limit)
+    else fail input.error("expected a number, a bracket, √ or sqrt")
+  Fraction(top, Integer.from_int(10).pow(places.size))
+}
