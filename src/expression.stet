@@ -119,7 +119,7 @@ fn parse_power(edit input: Scanner) -> Expression {
 }
 
 fn parse_atom(edit input: Scanner) -> Expression {
-  max_depth 1000  // This keeps the stack from overflowing.
+  max_depth 500  // This keeps the stack from overflowing.
 
   if eat_any(edit input, ["√", "sqrt"]) { return :root(parse_atom(edit input)) }
   if not input.eat_token("(") { return :number(parse_number(edit input)) }

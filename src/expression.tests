@@ -55,7 +55,7 @@ test "a mistake is reported with its column" {
   expect grouped("2^(1/2)") == "column 5: an exponent has to be a whole number"
   expect grouped("2^0.5") == "column 4: an exponent has to be a whole number"
   expect grouped("2^99999999999999999999") == "column 23: this exponent is too large"
-  expect grouped("(".repeat(2000)) == "column 1001: it's nested too deeply"
+  expect grouped("(".repeat(2000)) == "column 501: it's nested too deeply"
 }
 
 test "any text is either read or refused" (text: Text) { _ = grouped(text) }
