@@ -136,6 +136,18 @@ fn Number.add_terms(self, roots: List<Frozen<Root>>, edit terms: List<Term>) {
   }
 }
 
+// Returns each root of this depth that's in one of the number's terms, once.
+pub fn Number.roots_of_depth(self, depth: Int) -> List<Frozen<Root>> {
+  var by_id = Map<Int, Frozen<Root>>()
+  for term in @terms() {
+    for root in term.roots {
+      if root.depth == depth { by_id[root.id] = root }
+    }
+  }
+
+  by_id.values()
+}
+
 // Returns -1, 0 or 1. A number that isn't zero is some way from it, so close enough bounds show its
 // side.
 pub fn Number.sign(self) -> Int {
