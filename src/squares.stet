@@ -18,6 +18,20 @@ pub spec fn Split.value(self) -> Int {
   @outside.value() * @outside.value() * product(@primes) * @rest.value()
 }
 
+// Returns what stays under the root.
+pub fn Split.inside(self) -> Integer {
+  claim result.value() == product(@primes) * @rest.value()
+
+  var inside = @rest
+  for at, prime in @primes {
+    invariant inside.value() == product(@primes[..at]) * @rest.value()
+
+    inside = inside.mul_int(prime)
+  }
+
+  inside
+}
+
 // Returns the square root if it's a whole number.
 pub fn whole_root(number: Integer) -> Integer? {
   claim if result is some(root) {
