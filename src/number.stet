@@ -43,13 +43,13 @@ fn Number.rank(self) -> (Int, Int) {
 }
 
 pub fn Number.plus(self, other: Number) -> Number {
-  if other.is_zero() { return self }
+  if other.is_zero() { return copy self }
   if @rank() < other.rank() { return other.plus(self) }
   match (self, other) {
     (:fraction(a), :fraction(b)) => :fraction(a.plus(b))
     (:surd(a), :surd(b)) if a.root.id == b.root.id =>
       combine(a.plain.plus(b.plain), a.multiple.plus(b.multiple), a.root)
-    (:surd(a), _) => combine(a.plain.plus(other), a.multiple, a.root)
+    (:surd(a), _) => combine(a.plain.plus(other), copy a.multiple, a.root)
     (:fraction(_), :surd(_)) => panic("a fraction ranks below every root")
   }
 }
@@ -130,9 +130,9 @@ pub fn Number.terms(self) -> List<Term> {
 fn Number.add_terms(self, roots: List<Frozen<Root>>, edit terms: List<Term>) {
   if self is :surd(surd) and roots.all(root => root.depth == surd.root.depth) {
     surd.plain.add_terms(roots, edit terms)
-    surd.multiple.add_terms(roots + [surd.root], edit terms)
+    surd.multiple.add_terms(copy roots + [surd.root], edit terms)
   } else if not @is_zero() {
-    terms.push(Term { factor: self, roots })
+    terms.push(Term { factor: self, roots: copy roots })
   }
 }
 

@@ -1,0 +1,36 @@
+// These tests run the real main on a simulated machine.
+import server/scenarios { CommandResult, run_command }
+
+fn with_tool(scene: fn()) { scenarios.run(main, autostart: false, scene) }
+
+fn printed(lines: [Str], exit_code: u8 = 0) -> CommandResult {
+  CommandResult { exit_code, stdout: "{lines.join("\n")}\n" }
+}
+
+fn refused(exit_code: u8, message: Str) -> CommandResult {
+  CommandResult { exit_code, stderr: "surd: {message}\n" }
+}
+
+test "simplify prints the standard form" with scenarios {
+  with_tool(() => {
+    expect run_command("simplify ' 1/2  + 1/3'") == printed(["1/2 + 1/3", "= 5/6"])
+    expect run_command("simplify '-sqrt(2)'") == printed(["-sqrt(2)", "= -√2"])
+    expect run_command("simplify √1000039000207000297") == printed([
+      "√1000039000207000297",
+      "  note: a number under a root is too large to factor, and may still have a square factor",
+      "= √1000039000207000297",
+    ])
+  })
+}
+
+test "an expression that can't be read, or has no value, is refused" with scenarios {
+  with_tool(() => {
+    expect run_command("simplify '√2 + x'")
+      == refused(2, `can't read "√2 + x" at column 6: expected a number, a bracket, √ or sqrt`)
+    expect run_command("simplify '1/(√4 - 2)'")
+      == refused(1, "1/(√4 - 2) has no value: it divides by zero")
+    expect run_command("simplify '√(1 - √2)'")
+      == refused(1, "√(1 - √2) has no value: it takes the square root of 1 - √2, which is negative")
+    expect run_command("simplify").exit_code == 2
+  })
+}
