@@ -24,6 +24,12 @@ pub fn of(value: Number) -> Form {
 
 pub fn text(value: Number) -> Text { of(value).text }
 
+// Returns a single term without its sign and its coefficient, such as √6 for -2√6/3.
+pub fn bare_root(term: Number) -> Number {
+  [piece] = pieces_of(term) else panic("it's a single term")
+  term.times(:fraction(piece.coefficient.reciprocal()))
+}
+
 // Returns the pieces in order of depth, and then of the radicand's length and text, which for whole
 // numbers is their size. The first positive one goes in front, to give √2 - 1 and not -1 + √2.
 fn pieces_of(value: Number) -> List<Piece> {

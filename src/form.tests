@@ -5,7 +5,7 @@ import ./samples { Sample }
 
 fn form_of(written: Str) -> Form {
   parsed = expression.parse(written)
-  of(roots.with_roots((edit known) => evaluation.evaluate(parsed, edit known)))
+  of(roots.with_roots((edit known) => evaluation.value_of(parsed, edit known)))
 }
 
 fn tidy(written: Str) -> Text { form_of(written).text }

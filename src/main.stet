@@ -6,11 +6,14 @@ import ./answers { Answer }
 import ./reports { Report }
 
 // Simplifies and compares expressions with square roots, exactly. Write a root as √2 or sqrt(2).
-data Options { command: Command }
+data Options {
+  quiet: Bool,  // print the result without the working
+  command: Command,
+}
 
 type Command = simplify(expression: cli.AnyText)  // print the standard form
 
-Options is cli.Cli { command as "COMMAND" }
+Options is cli.Cli { quiet as "-q --quiet", command as "COMMAND" }
 
 const exit_no_value: u8 = 1
 const exit_unreadable: u8 = 2
@@ -18,7 +21,10 @@ const exit_output_lost: u8 = 4
 
 fn run(options: Options) -> Report {
   match options.command {
-    :simplify(expression) => reports.simplified(answers.read_all([expression.text()])[0])
+    :simplify(expression) => {
+      given = answers.read_all([expression.text()], shows_working: not options.quiet)
+      reports.simplified(given[0], options.quiet)
+    }
   }
 }
 

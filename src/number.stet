@@ -88,10 +88,32 @@ pub fn Number.power(self, exponent: Int) -> Number {
   if exponent % 2 == 1 { even_part.times(self) } else { even_part }
 }
 
-// Returns plain - multiple × √r.
-pub fn Surd.flipped(self) -> Number { combine(@plain, @multiple.negated(), @root) }
+// Returns the number with the opposite sign on one root, which none of its other roots may be built
+// on.
+fn Number.flipped(self, root: Root) -> Number {
+  match self {
+    :surd(surd) if surd.root.id == root.id =>
+      combine(surd.plain, surd.multiple.negated(), surd.root)
+    :surd(surd) if surd.root.depth == root.depth =>
+      combine(surd.plain.flipped(root), surd.multiple.flipped(root), surd.root)
+    else => copy self
+  }
+}
 
-// Returns the number times its flipped partner, in which √r no longer appears.
+// Returns the same sum with the sign flipped on one of its deepest roots, so that the product of
+// the two doesn't have that root. The root is one that only some terms have, so a single term has
+// no partner. The result is made positive.
+pub fn Number.partner(self) -> Number? {
+  terms = @terms()
+  for root in reverse @roots_of_depth(@depth()) {
+    is_in_every_term = terms.all(term => term.roots.any(other => other.id == root.id))
+    if not is_in_every_term { return @flipped(root.value).abs() }
+  }
+
+  none
+}
+
+// Returns (plain + multiple × √r)(plain - multiple × √r), in which √r no longer appears.
 pub fn Surd.norm(self) -> Number {
   @plain.squared().minus(@multiple.squared().times(@root.radicand))
 }
@@ -101,7 +123,7 @@ pub fn Number.reciprocal(self) -> Number {
 
   match self {
     :fraction(value) => :fraction(value.reciprocal())
-    :surd(surd) => surd.flipped().times(surd.norm().reciprocal())
+    :surd(surd) => @flipped(surd.root.value).times(surd.norm().reciprocal())
   }
 }
 
