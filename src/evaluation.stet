@@ -2,7 +2,7 @@
 import ./expression { Expression }
 import ./form
 import ./number { Number }
-import ./roots { Roots }
+import ./roots { NegativeRadicand, Roots }
 import ./working { Addend, Quotient, Working }
 
 // The ways in which an expression can have no value.
@@ -48,8 +48,10 @@ pub fn evaluate(expression: Expression, edit roots: Roots, edit working: Working
     }
     :root(inner) => {
       radicand = evaluate(inner, edit roots, edit working)
-      if radicand.sign() < 0 { fail Undefined.negative_root(form.text(radicand)) }
-      root = roots.root_of(radicand)
+      root = roots.root_of(radicand) catch NegativeRadicand(_) {
+        fail Undefined.negative_root(form.text(radicand))
+      }
+
       working.note_root(radicand, root)
       root
     }

@@ -2,7 +2,8 @@
 import cli
 import io
 import system
-import ./answers { Answer }
+import ./answers
+import ./comparing
 import ./reports { Report }
 
 // Simplifies and compares expressions with square roots, exactly. Write a root as √2 or sqrt(2).
@@ -11,7 +12,9 @@ data Options {
   command: Command,
 }
 
-type Command = simplify(expression: cli.AnyText)  // print the standard form
+type Command =
+  | simplify(expression: cli.AnyText)                 // print the standard form
+  | compare(first: cli.AnyText, second: cli.AnyText)  // say whether two are equal, or which is less
 
 Options is cli.Cli { quiet as "-q --quiet", command as "COMMAND" }
 
@@ -24,6 +27,11 @@ fn run(options: Options) -> Report {
     :simplify(expression) => {
       given = answers.read_all([expression.text()], shows_working: not options.quiet)
       reports.simplified(given[0], options.quiet)
+    }
+    :compare(first, second) => {
+      given = answers.read_all([first.text(), second.text()], shows_working: not options.quiet)
+      verdict = comparing.by_algebra(given[0], given[1])
+      reports.compared(given[0], given[1], verdict, options.quiet)
     }
   }
 }

@@ -149,6 +149,12 @@ pub fn Number.terms(self) -> List<Term> {
   terms
 }
 
+pub fn Term.value(self) -> Number {
+  var value = @factor
+  for root in @roots { value = value.times(Number.from_root(root)) }
+  value
+}
+
 fn Number.add_terms(self, roots: List<Frozen<Root>>, edit terms: List<Term>) {
   if self is :surd(surd) and roots.all(root => root.depth == surd.root.depth) {
     surd.plain.add_terms(roots, edit terms)

@@ -20,13 +20,8 @@ test "the laws of arithmetic hold exactly" (a: Sample, b: Sample, c: Sample) {
 test "a number is the sum of its terms" (a: Sample) {
   var total = Number.from_int(0)
   for term in a.number().terms() {
-    var value = term.factor
-    for root in term.roots {
-      expect root.depth > term.factor.depth()
-      value = value.times(Number.from_root(root))
-    }
-
-    total = total.plus(value)
+    for root in term.roots { expect root.depth > term.factor.depth() }
+    total = total.plus(term.value())
   }
 
   expect total.equals(a.number())

@@ -18,6 +18,8 @@ pub type Roots {
 // A number that had been taken as a whole has turned out to have this factor.
 pub data LateFactor { factor: Integer }
 
+pub data NegativeRadicand {}
+
 // Runs `work` with new Roots. If a factor is found late, the numbers so far are of no use, so it
 // starts again with that factor known.
 pub fn with_roots<R, E>(work: fn(edit Roots) -> R fails E | LateFactor) -> R fails E {
@@ -37,9 +39,9 @@ pub fn is_root_of(root: Number, radicand: Number) -> Bool {
 
 // Returns the nonnegative square root.
 pub fn Roots.root_of(edit self, radicand: Number) -> Number {
-  require radicand.sign() >= 0
   claim if succeeds { is_root_of(result, radicand) }
 
+  if radicand.sign() < 0 { fail NegativeRadicand {} }
   root = @find_or_make_root(radicand)
   if not is_root_of(root, radicand) { panic("a square root failed its check") }
   root
