@@ -1,7 +1,10 @@
 // Decides how two answers compare, and keeps the evidence.
 import ./answers { Answer }
 import ./bounds
+import ./effort
+import ./estimates
 import ./evaluation
+import ./expression { Expression }
 import ./form
 import ./gaps { Gap }
 import ./number { Number }
@@ -11,6 +14,7 @@ pub table Relation | symbol: Str {
   less             | "<"
   equal            | "="
   greater          | ">"
+  undecided        | "?"
 }
 
 // The positive and the negative terms of a difference, as two positive sides, and their squares.
@@ -24,7 +28,7 @@ pub data Squaring {
   last_difference: Text,
 }
 
-pub type Verdict = cancels | squared(Squaring) | apart(Gap)
+pub type Verdict = cancels | squared(Squaring) | apart(Gap) | undecided
 
 // Squaring is how it's done by hand, but it can go round in circles or make a long sum longer. Past
 // these limits, a fraction between the two is the shorter proof.
@@ -34,15 +38,40 @@ const max_terms_to_square = 6
 pub fn Verdict.relation(self) -> Relation {
   match self {
     :cancels => :equal
+    :undecided => :undecided
     :squared(squaring) => if squaring.is_first_less { :less } else { :greater }
     :apart(gap) => if gap.is_first_less { :less } else { :greater }
   }
 }
 
-pub fn by_algebra(first: Answer, second: Answer) -> Verdict {
+// Algebra settles every comparison that it has time for.
+pub fn compare(first: Answer, second: Answer, time_limit: Duration) -> Verdict {
+  by_algebra(first, second, time_limit) else by_bounds(first, second, time_limit) else :undecided
+}
+
+// This is for when no evidence will be shown, so it tries the quicker way first.
+pub fn relation(first: Answer, second: Answer, time_limit: Duration) -> Relation {
+  verdict = by_bounds(first, second, time_limit) else by_algebra(first, second, time_limit)
+  (verdict else :undecided).relation()
+}
+
+fn by_bounds(first: Answer, second: Answer, time_limit: Duration) -> Verdict? {
+  search = try effort.attempt(time_limit, () => {
+    estimates.gap_between(first.expression, second.expression)
+  })
+
+  :apart(try search)
+}
+
+fn by_algebra(first: Answer, second: Answer, time_limit: Duration) -> Verdict? {
+  if first.reduction is none or second.reduction is none { return none }
+  effort.attempt(time_limit, () => compare_values(first.expression, second.expression))
+}
+
+fn compare_values(first: Expression, second: Expression) -> Verdict {
   roots.with_roots((edit known) => {
-    a = evaluation.value_of(first.expression, edit known)
-    b = evaluation.value_of(second.expression, edit known)
+    a = evaluation.value_of(first, edit known)
+    b = evaluation.value_of(second, edit known)
     compare_numbers(a, b)
   }) catch e {
     panic("an answer that had a value now has none: {e}")

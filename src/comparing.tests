@@ -1,15 +1,14 @@
 import ./samples { Sample }
 
 fn verdict_on(first: Str, second: Str) -> Verdict {
-  given = answers.read_all([first, second], shows_working: false)
-  by_algebra(given[0], given[1])
+  compare_values(expression.parse(first), expression.parse(second))
 }
 
 // Also checks that swapping the two gives the opposite relation.
 fn relation_of(first: Str, second: Str) -> Relation {
-  relation = verdict_on(first, second).relation()
-  expect Int(verdict_on(second, first).relation()) == 2 - Int(relation)
-  relation
+  found = verdict_on(first, second).relation()
+  expect Int(verdict_on(second, first).relation()) == 2 - Int(found)
+  found
 }
 
 test "answers that look nothing alike are proved equal" {
@@ -52,4 +51,15 @@ test "the relation agrees with floating point where that's enough" (a: Sample, b
   }
 
   expect relation_of(form.text(a.number()), form.text(b.number())) == expected
+}
+
+fn unreduced(text: Str) -> Answer {
+  Answer { written: text, expression: expression.parse(text), reduction: none }
+}
+
+test "an answer that wasn't reduced is only called unequal if bounds show that it is" {
+  answer = unreduced("√(5 + 2√6)")
+  expect compare(answer, unreduced("√2 + √3"), forever) == :undecided
+  expect compare(answer, answer, forever) == :undecided
+  expect compare(answer, unreduced("√10"), forever).relation() == :less
 }

@@ -4,34 +4,49 @@ import io
 import system
 import ./answers
 import ./comparing
+import ./ordering
 import ./reports { Report }
 
 // Simplifies and compares expressions with square roots, exactly. Write a root as √2 or sqrt(2).
 data Options {
-  quiet: Bool,  // print the result without the working
+  quiet: Bool,                  // print the result without the working
+  time_limit: TimeLimit = 10s,  // how long to try to reduce or compare, each time
   command: Command,
 }
+
+type TimeLimit = Duration where it > 0s, "has to be more than 0s"
 
 type Command =
   | simplify(expression: cli.AnyText)                 // print the standard form
   | compare(first: cli.AnyText, second: cli.AnyText)  // say whether two are equal, or which is less
+  | order(expressions: Expressions)                   // list them from least to greatest
+
+type Expressions = List<cli.AnyText> where it.size > 0
 
 Options is cli.Cli { quiet as "-q --quiet", command as "COMMAND" }
 
 const exit_no_value: u8 = 1
 const exit_unreadable: u8 = 2
+const exit_unsettled: u8 = 3
 const exit_output_lost: u8 = 4
 
 fn run(options: Options) -> Report {
-  match options.command {
+  Options { quiet, time_limit, command } = options
+  match command {
     :simplify(expression) => {
-      given = answers.read_all([expression.text()], shows_working: not options.quiet)
-      reports.simplified(given[0], options.quiet)
+      given =
+        answers.read_all([expression.text()], shows_working: not quiet, time_limit: time_limit)
+      reports.simplified(given[0], quiet)
     }
     :compare(first, second) => {
-      given = answers.read_all([first.text(), second.text()], shows_working: not options.quiet)
-      verdict = comparing.by_algebra(given[0], given[1])
-      reports.compared(given[0], given[1], verdict, options.quiet)
+      texts = [first.text(), second.text()]
+      given = answers.read_all(texts, shows_working: not quiet, time_limit: time_limit)
+      reports.compared(given[0], given[1], comparing.compare(given[0], given[1], time_limit), quiet)
+    }
+    :order(expressions) => {
+      texts = expressions.map(expression => expression.text())
+      given = answers.read_all(texts, shows_working: false, time_limit: time_limit)
+      reports.ordered(given, ordering.rank(given, time_limit), quiet)
     }
   }
 }
@@ -55,5 +70,5 @@ fn main() -> u8 {
     return complain(exit_output_lost, "the output is incomplete: {e}")
   }
 
-  0
+  if report.is_settled { 0 } else { exit_unsettled }
 }

@@ -70,3 +70,14 @@ test "compare shows both standard forms, and why they are or aren't equal" with 
     expect run_command("compare 1/0 1/0") == refused(1, "1/0 has no value: it divides by zero")
   })
 }
+
+test "order lists each size once, with its standard form" with scenarios {
+  with_tool(() => {
+    expect run_command("order √10 '√(5+2√6)' -√8 22/7 √3+√2")
+      == printed(["  -√8 = -2√2", "< 22/7", "< √(5+2√6) = √3+√2 = √2 + √3", "< √10"])
+    expect run_command("order -q √8 2 2√2") == printed(["  2", "< √8 = 2√2"])
+    expect run_command("order 1 0^0")
+      == refused(1, "0^0 has no value: it raises zero to the power 0")
+    expect run_command("order").exit_code == 2
+  })
+}

@@ -1,39 +1,55 @@
 // Words what each command prints.
 import ./answers { Answer }
 import ./comparing { Verdict }
+import ./ordering { Ranking }
 
-pub data Report { lines: List<Text> }
+pub data Report { lines: List<Text>, is_settled: Bool }
+
+const unreduced_note = "  left as it is: reducing it ran out of time or memory"
 
 const hidden_square_note =
   "  note: a number under a root is too large to factor, and may still have a square factor"
 
+// Returns the standard form, or if there's none, the expression as it was written.
+fn best_form(answer: Answer) -> Text {
+  if answer.reduction is some(reduction) { reduction.form.text } else { answer.written }
+}
+
 pub fn simplified(answer: Answer, is_quiet: Bool) -> Report {
-  Report { lines: if is_quiet { [answer.form.text] } else { working_of(answer) } }
+  Report {
+    lines: if is_quiet { [best_form(answer)] } else { working_of(answer) },
+    is_settled: answer.reduction is not none,
+  }
 }
 
 fn working_of(answer: Answer) -> List<Text> {
+  reduction = answer.reduction else return [answer.written, unreduced_note]
   var lines: List<Text> = [answer.written]
-  for step in answer.steps { lines.push("  {step.reason}: {step.chain}") }
-  if answer.form.may_hide_square { lines.push(hidden_square_note) }
-  lines.push("= {answer.form.text}")
+  for step in reduction.steps { lines.push("  {step.reason}: {step.chain}") }
+  if reduction.form.may_hide_square { lines.push(hidden_square_note) }
+  lines.push("= {reduction.form.text}")
   lines
 }
 
 pub fn compared(first: Answer, second: Answer, verdict: Verdict, is_quiet: Bool) -> Report {
   relation = verdict.relation()
-  if is_quiet { return Report { lines: [relation.name] } }
+  is_settled = relation != :undecided
+  if is_quiet { return Report { lines: [relation.name], is_settled } }
 
   var lines = List<Text>()
   for answer in [first, second] { lines.append(working_of(answer) + [""]) }
   lines.append(evidence_for(verdict))
   lines.push("{relation.name}: {first.written} {relation.symbol} {second.written}")
-  Report { lines }
+  Report { lines, is_settled }
 }
 
 fn evidence_for(verdict: Verdict) -> List<Text> {
   symbol = verdict.relation().symbol
   match verdict {
     :cancels => ["first - second = 0"]
+    :undecided => [
+      "the algebra couldn't be finished, and bounds found no gap, so they may be equal",
+    ]
     :apart(gap) => [
       "exact lower and upper bounds show that first {symbol} {gap.between} {symbol} second",
     ]
@@ -48,4 +64,21 @@ fn evidence_for(verdict: Verdict) -> List<Text> {
       lines
     }
   }
+}
+
+// Each size gets a line, with the answers of that size and then their standard form.
+pub fn ordered(given: [Answer], ranking: Ranking, is_quiet: Bool) -> Report {
+  var lines = List<Text>()
+  for group in ranking.groups {
+    var names = group.map(at => given[at].written)
+    if not is_quiet { names.push_unique(best_form(given[group[0]])) }
+    lines.push("{if lines.is_empty() { " " } else { "<" }} {names.join(" = ")}")
+  }
+
+  for at in ranking.unplaced { lines.push("? {given[at].written}") }
+  if not ranking.unplaced.is_empty() and not is_quiet {
+    lines.push("undecided: each line with a ? couldn't be placed, and may equal another")
+  }
+
+  Report { lines, is_settled: ranking.unplaced.is_empty() }
 }

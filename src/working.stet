@@ -86,7 +86,7 @@ pub fn Working.note_root(edit self, radicand: Number, root: Number) {
   } else if radicand is :fraction(fraction) {
     @note_root_of_fraction(written, fraction, root)
   } else {
-    @steps.add(Step { reason: "no simple form, so it stays nested", chain: written })
+    @steps.add(Step { reason: "doesn't unnest", chain: written })
     @add("pull out the square factor", [written, value])
   }
 }

@@ -1,9 +1,13 @@
 import ./answers
+import ./expression
 import ./samples { Sample }
 
+fn reduced(written: Str) -> answers.Reduction {
+  answers.reduce(expression.parse(written), shows_working: true)
+}
+
 fn steps_of(written: Str) -> List<Text> {
-  answer = answers.read_all([written], shows_working: true).remove(0)
-  answer.steps.map(step => "{step.reason}: {step.chain}")
+  reduced(written).steps.map(step => "{step.reason}: {step.chain}")
 }
 
 test "roots are tidied one at a time" {
@@ -15,10 +19,8 @@ test "roots are tidied one at a time" {
   ]
   expect steps_of("√(3 - 2√2)")
     == ["unnest, to the nonnegative root: √(3 - 2√2) = √((√2 - 1)²) = √2 - 1"]
-  expect steps_of("√(8 + 4√2)") == [
-    "no simple form, so it stays nested: √(8 + 4√2)",
-    "pull out the square factor: √(8 + 4√2) = 2√(2 + √2)",
-  ]
+  expect steps_of("√(8 + 4√2)")
+    == ["doesn't unnest: √(8 + 4√2)", "pull out the square factor: √(8 + 4√2) = 2√(2 + √2)"]
 }
 
 test "a denominator is cleared by sign-flipped partners, and then by its last root" {
@@ -46,10 +48,8 @@ test "each step reads back as expressions with one value" (a: Sample, b: Sample)
   set_time_limit(120s)
   if b.number().is_zero() { return }
   (x, y) = (form.text(a.number()), form.text(b.number()))
-  given = answers.read_all(["-({x})/({y}) - ({x}) * ({y})^-1 + √(3({x})^2/4)"], shows_working: true)
-  for step in given[0].steps {
-    chain = step.chain.split_text(" = ").map(part => "{part}")
-    values = answers.read_all(chain, shows_working: false)
-    for value in values { expect value.form.text == values[0].form.text }
+  for step in reduced("-({x})/({y}) - ({x}) * ({y})^-1 + √(3({x})^2/4)").steps {
+    forms = step.chain.split_text(" = ").map(part => reduced(part).form.text)
+    for each_form in forms { expect each_form == forms[0] }
   }
 }

@@ -1,0 +1,38 @@
+#!/bin/sh
+# Runs the built program, $PROGRAM, on work that's too large to finish, and on very long input.
+set -eu
+
+# expect CODE LAST_LINE ARGUMENT...
+expect() {
+  expected="$1 $2"
+  shift 2
+  code=0
+  "$PROGRAM" "$@" > out 2> err || code=$?
+  actual="$code $(cat out err | tail -n 1)"
+  if [ "$actual" != "$expected" ]; then
+    echo "expected: $expected" | cut -c 1-300
+    echo "but got:  $actual" | cut -c 1-300
+    exit 1
+  fi
+}
+
+huge='(1+√2)^999999999999'
+tiny='(√2-1)^999999999999'
+
+# What can't be reduced is left intact, and isn't called unequal to something that it equals.
+expect 3 "$huge" simplify -q --time-limit 200ms "$huge"
+expect 3 '  left as it is: reducing it ran out of time or memory' simplify --time-limit 200ms "$huge"
+expect 3 "undecided: $tiny ? 1/$huge" compare --time-limit 200ms "$tiny" "1/$huge"
+expect 3 undecided compare -q --time-limit 200ms "$tiny" 0
+expect 0 "less: $tiny < 1" compare --time-limit 500ms "$tiny" 1
+expect 3 "? $tiny" order -q --time-limit 500ms "$tiny" 1 0
+expect 0 '< 2√500' order -q $(seq -f '2√%g' 500 -1 1) $(seq -f '√%g' 1 1999)
+
+# An argument can be 128 KiB on Linux, and this one is nearly that.
+long=$(seq -f '√%g' -s + 1 14000)
+expect 0 equal compare -q --time-limit 5m "$long" "$(seq -f '√%g' -s + 14000 -1 1)"
+expect 0 less compare -q --time-limit 5m "$long" "$long+10^-300"
+
+# This is the deepest nesting that's read.
+deep="$(printf '√(%.0s' $(seq 248))√2$(printf ')%.0s' $(seq 248))"
+expect 0 "$deep" simplify -q --time-limit 5m "$deep"
