@@ -115,11 +115,8 @@ fn square_repeatedly(start: Number) -> Squaring? {
 
 // Returns the sum of the positive terms, and what has to be taken from it to give `difference`.
 fn sides_of(difference: Number) -> (Number, Number) {
-  var left = Number.from_int(0)
-  for term in difference.terms() {
-    if term.factor.sign() > 0 { left = left.plus(term.value()) }
-  }
-
+  positive_terms = difference.terms().filter(term => term.factor.sign() > 0)
+  left = Number.sum(positive_terms.map(term => term.value()))
   (left, left.minus(difference))
 }
 

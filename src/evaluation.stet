@@ -59,10 +59,10 @@ pub fn evaluate(expression: Expression, edit roots: Roots, edit working: Working
 }
 
 fn add_up(terms: [Expression], edit roots: Roots, edit working: Working) -> Number {
-  var total = Number.from_int(0), addends = List<Addend>()
+  var values = List<Number>(), addends = List<Addend>()
   for term in terms {
     value = evaluate(term, edit roots, edit working)
-    total = total.plus(value)
+    values.push(value)
     is_subtracted = term is :negative(_)
     addends.push(Addend {
       is_subtracted,
@@ -70,6 +70,7 @@ fn add_up(terms: [Expression], edit roots: Roots, edit working: Working) -> Numb
     })
   }
 
+  total = Number.sum(values)
   working.note_sum(addends, total)
   total
 }

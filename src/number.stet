@@ -54,6 +54,14 @@ pub fn Number.plus(self, other: Number) -> Number {
   }
 }
 
+// Adding by halves keeps a long sum from being rebuilt once for each of its terms.
+pub fn Number.sum(values: [Number]) -> Number {
+  if values.is_empty() { return Number.from_int(0) }
+  if values.size == 1 { return copy values[0] }
+  middle = values.size / 2
+  Number.sum(values[..middle]).plus(Number.sum(values[middle..]))
+}
+
 pub fn Number.negated(self) -> Number {
   match self {
     :fraction(value) => :fraction(value.negated())
