@@ -1,0 +1,166 @@
+#!/usr/bin/env python3
+"""Checks the built program, $PROGRAM, against 500-digit decimals, on random expressions.
+
+Every line of working is checked, as well as the result. Pass a number of rounds and a seed to
+search longer.
+"""
+import decimal
+import os
+import random
+import re
+import subprocess
+import sys
+
+decimal.getcontext().prec = 500
+
+
+class NoValue(Exception):
+    pass
+
+
+def subtract(a, b):
+    """The expressions are small, so a difference this slight is only the decimals' own rounding."""
+    is_zero = abs(a - b) <= max(abs(a), abs(b)).scaleb(-350)
+    return decimal.Decimal(0) if is_zero else a - b
+
+
+def value(text):
+    tokens = re.findall(r"\d+|\S", text.replace("²", "^2").replace("×", "*")) + ["end"]
+
+    def eat(token):
+        return tokens[0] == token and tokens.pop(0)
+
+    def atom():
+        if eat("√"):
+            radicand = atom()
+            if radicand < 0:
+                raise NoValue
+            return radicand.sqrt()
+        if eat("("):
+            inside = total()
+            assert eat(")"), text
+            return inside
+        return decimal.Decimal(tokens.pop(0))
+
+    def factor():
+        if eat("-"):
+            return -factor()
+        base = atom()
+        if not eat("^"):
+            return base
+        exponent = -int(tokens.pop(0)) if eat("-") else int(tokens.pop(0))
+        if base == 0 and exponent <= 0:
+            raise NoValue
+        return base**exponent
+
+    def product():
+        result = factor()
+        while tokens[0] in ("*", "/", "√", "("):
+            if eat("/"):
+                divisor = factor()
+                if divisor == 0:
+                    raise NoValue
+                result /= divisor
+            else:
+                eat("*")
+                result *= factor()
+        return result
+
+    def total():
+        result = product()
+        while tokens[0] in ("+", "-"):
+            result = subtract(result, product() if tokens.pop(0) == "-" else -product())
+        return result
+
+    result = total()
+    assert tokens == ["end"], text
+    return result
+
+
+def symbol_between(a, b):
+    difference = subtract(value(a), value(b))
+    return "<" if difference < 0 else ">" if difference > 0 else "="
+
+
+def check_chain(chain):
+    parts = re.split(r" ([<=>]) ", chain)
+    for at in range(1, len(parts), 2):
+        assert symbol_between(parts[at - 1], parts[at + 1]) == parts[at], chain
+
+
+def run(*arguments, exit_code=0):
+    command = [os.environ["PROGRAM"], "--time-limit", "5m", *arguments]
+    done = subprocess.run(command, capture_output=True, encoding="utf-8")
+    assert done.returncode == exit_code, (arguments, done)
+    return done.stdout
+
+
+def check_compare(first, second):
+    output = run("compare", first, second)
+    *workings, evidence = [block.splitlines() for block in output.split("\n\n")]
+    forms = []
+    for given, lines in zip([first, second], workings):
+        for line in lines[1:-1]:
+            if not line.startswith("  note: "):
+                check_chain(line.split(": ")[1])
+        check_chain(f"{given} {lines[-1]}")
+        assert re.fullmatch(r"= [^/]+(/\d+)?", lines[-1]), output
+        forms.append(lines[-1])
+
+    for line in evidence:
+        chain = re.split(": | show that ", line)[-1]
+        check_chain(chain.replace("first", f"({first})").replace("second", f"({second})"))
+
+    symbol = symbol_between(first, second)
+    assert evidence[-1].startswith({"<": "less", "=": "equal", ">": "greater"}[symbol]), output
+    if "note: " not in output:
+        assert (forms[0] == forms[1]) == (symbol == "="), output
+
+
+def random_expression(size):
+    if size == 0:
+        return random.choice(["0", "1", "2", "3", "5", "(2/3)", "√2", "√2", "√3", "√5", "√6", "√8"])
+    left = random.randrange(size)
+    a, b, inner = map(random_expression, [left, size - 1 - left, size - 1])
+    return random.choice([
+        f"({a} + {b})", f"({a} + {b})", f"({a} - {b})", f"({a} * {b})", f"({a} / {b})",
+        f"√{inner}", f"√({a} + {b})", f"({inner}^{random.randint(-2, 3)})",
+    ])
+
+
+def check_disguises(a, b):
+    """Each pair is equal, or else opposite, by an identity that holds for any a and b."""
+    for first, second in [
+        (f"√({a}^2 + {b}^2 - 2 * {a} * {b})", f"{a} - {b}"),
+        (f"√({a}^2 + 1) + √({b}^2 + 2)", f"√({a}^2 + {b}^2 + 3 + 2√(({a}^2 + 1) * ({b}^2 + 2)))"),
+        (f"1/(√({a}^2 + 1) - {a})", f"{a} + √(1 + {a}^2)"),
+    ]:
+        check_compare(first, second)
+        check_compare(second, f"{first} + {random.choice(['1', '-1'])}/10^40")
+
+
+def check_order(expressions):
+    lines = run("order", "-q", *expressions).splitlines()
+    chain = " ".join(lines).strip()
+    check_chain(chain)
+    assert sorted(re.split(" [<=] ", chain)) == sorted(expressions), chain
+
+
+def main(rounds=150, seed=1):
+    random.seed(seed)
+    valued = []
+    while len(valued) < 2 * rounds:
+        expression = random_expression(random.randint(1, 4))
+        try:
+            value(expression)
+            valued.append(expression)
+        except NoValue:
+            run("simplify", expression, exit_code=1)
+
+    for a, b in zip(valued[::2], valued[1::2]):
+        check_compare(a, b)
+        check_disguises(a, b)
+    check_order(valued[:500])
+
+
+main(*map(int, sys.argv[1:]))
