@@ -46,6 +46,9 @@ pub fn Verdict.relation(self) -> Relation {
 
 // Algebra settles every comparison that it has time for.
 pub fn compare(first: Answer, second: Answer, time_limit: Duration) -> Verdict {
+  // An answer that wasn't reduced is never called unequal without a gap to show for it.
+  claim if first.reduction is none or second.reduction is none { result is :apart(_) | :undecided }
+
   by_algebra(first, second, time_limit) else by_bounds(first, second, time_limit) else :undecided
 }
 

@@ -5,7 +5,7 @@ import ./ordering { Ranking }
 
 pub data Report { lines: List<Text>, is_settled: Bool }
 
-const unreduced_note = "  left as it is: reducing it ran out of time or memory"
+const unreduced_note = "  left as it is: reducing it ran out of time (see --time-limit) or memory"
 
 const hidden_square_note =
   "  note: a number under a root is too large to factor, and may still have a square factor"

@@ -21,7 +21,8 @@ tiny='(√2-1)^999999999999'
 
 # What can't be reduced is left intact, and isn't called unequal to something that it equals.
 expect 3 "$huge" simplify -q --time-limit 200ms "$huge"
-expect 3 '  left as it is: reducing it ran out of time or memory' simplify --time-limit 200ms "$huge"
+expect 3 '  left as it is: reducing it ran out of time (see --time-limit) or memory' \
+  simplify --time-limit 200ms "$huge"
 expect 3 "undecided: $tiny ? 1/$huge" compare --time-limit 200ms "$tiny" "1/$huge"
 expect 3 undecided compare -q --time-limit 200ms "$tiny" 0
 expect 0 "less: $tiny < 1" compare --time-limit 500ms "$tiny" 1
