@@ -19,3 +19,20 @@
 6. A standard form has no root in its denominator, and no root that could be unnested.
 7. An expression that divides by zero or takes the root of a negative number gets no value, however
    well that is hidden.
+
+## Other rules
+- Prime factors are looked for up to 1,000,000. So a square factor can only be missed where what's
+  left of a number is above 10¹⁸. The working then has a note, which `-q` and `order` leave out.
+- In a standard form, a nested root's multiplier goes under the root unless it's a fraction, so
+  (1 + √2)√(2 + √2) is √(10 + 7√2).
+- Terms go by depth, and plain roots by size, except that the first positive term goes in front.
+- A sign-flipped partner is taken positive, so 1 + √2 is multiplied by √2 - 1.
+- A comparison shows squaring if that ends within 8 rounds, with at most 6 terms in each. Otherwise
+  it shows a fraction that lies between the two.
+- The time limit is for each attempt: reducing an expression, comparing two by algebra, or bounding
+  them. An attempt also gives up at 2 GiB of memory.
+- Bounds on an expression that wasn't reduced go to 4,096 binary places, and no further.
+- `order` keeps equal answers in the order given, and lists one that it can't place last, after a `?`.
+- If any expression can't be read or has no value, nothing is printed but that message.
+- Brackets and roots can be nested about 500 deep, and an exponent has to fit in 64 bits. `2^3^2` is
+  refused.
