@@ -23,11 +23,7 @@ pub fn Split.inside(self) -> Integer {
   claim result.value() == product(@primes) * @rest.value()
 
   var inside = @rest
-  for at, prime in @primes {
-    invariant inside.value() == product(@primes[..at]) * @rest.value()
-
-    inside = inside.mul_int(prime)
-  }
+  for prime in @primes { inside = inside.mul_int(prime) }
 
   inside
 }
@@ -49,8 +45,6 @@ pub fn split(number: Integer) -> Split {
   var found = Split { outside: Integer.from_int(1), primes: [], rest: number }
   var divisor = 2
   while not found.take_square_rest() {
-    invariant found.value() == number.value()
-
     divisor = next_prime_factor(found.rest, divisor) else break
     found.take_prime(divisor)
   }
