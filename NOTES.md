@@ -34,5 +34,5 @@
 - Bounds on an expression that wasn't reduced go to 4,096 binary places, and no further.
 - `order` keeps equal answers in the order given, and lists one that it can't place last, after a `?`.
 - If any expression can't be read or has no value, nothing is printed but that message.
-- Brackets and roots can be nested about 500 deep, and an exponent has to fit in 64 bits. `2^3^2` is
-  refused.
+- Up to 499 brackets and root signs can be open at once, and an exponent has to fit in 64 bits.
+  `2^3^2` is refused.
