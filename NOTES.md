@@ -30,7 +30,8 @@
 - A comparison shows squaring if that ends within 8 rounds, with at most 6 terms in each. Otherwise
   it shows a fraction that lies between the two.
 - The time limit is for each attempt: reducing an expression, comparing two by algebra, or bounding
-  them. An attempt also gives up at 2 GiB of memory.
+  them. An attempt also gives up at 2 GiB of memory, or a quarter of what the process may use if
+  that's less. Neither limit writes anything to standard error.
 - Bounds on an expression that wasn't reduced go to 4,096 binary places, and no further.
 - `order` keeps equal answers in the order given, and lists one that it can't place last, after a `?`.
 - If any expression can't be read or has no value, nothing is printed but that message.
