@@ -13,6 +13,10 @@ import sys
 
 decimal.getcontext().prec = 500
 
+# The program looks for prime factors up to 1,000,000, so these lie on both sides of that.
+SMALL_PRIMES = [2, 3, 5, 7, 1009, 999979, 999983]
+LARGE_PRIMES = [1000003, 1000033, 1000037, 4294967311, 18446744073709551629]
+
 
 class NoValue(Exception):
     pass
@@ -20,12 +24,13 @@ class NoValue(Exception):
 
 def subtract(a, b):
     """The expressions are small, so a difference this slight is only the decimals' own rounding."""
-    is_zero = abs(a - b) <= max(abs(a), abs(b)).scaleb(-350)
+    trusted_digits = decimal.getcontext().prec * 7 // 10
+    is_zero = abs(a - b) <= max(abs(a), abs(b)).scaleb(-trusted_digits)
     return decimal.Decimal(0) if is_zero else a - b
 
 
 def value(text):
-    tokens = re.findall(r"\d+|\S", text.replace("²", "^2").replace("×", "*")) + ["end"]
+    tokens = re.findall(r"[\d.]+|\S", text.replace("²", "^2").replace("×", "*")) + ["end"]
 
     def eat(token):
         return tokens[0] == token and tokens.pop(0)
@@ -105,6 +110,9 @@ def check_compare(first, second):
                 check_chain(line.split(": ")[1])
         check_chain(f"{given} {lines[-1]}")
         assert re.fullmatch(r"= [^/]+(/\d+)?", lines[-1]), output
+        if not any(line.startswith("  note: ") for line in lines):
+            for radicand in re.findall(r"√(\d+)", lines[-1]):
+                assert all(int(radicand) % p**2 for p in SMALL_PRIMES + LARGE_PRIMES), output
         forms.append(lines[-1])
 
     for line in evidence:
@@ -117,11 +125,16 @@ def check_compare(first, second):
         assert (forms[0] == forms[1]) == (symbol == "="), output
 
 
-def random_expression(size):
+def tiny_number():
+    """With so few, parts of an expression often cancel or unnest."""
+    return random.choice(["0", "1", "2", "3", "5", "(2/3)", "√2", "√2", "√3", "√5", "√6", "√8"])
+
+
+def random_expression(size, number):
     if size == 0:
-        return random.choice(["0", "1", "2", "3", "5", "(2/3)", "√2", "√2", "√3", "√5", "√6", "√8"])
+        return number()
     left = random.randrange(size)
-    a, b, inner = map(random_expression, [left, size - 1 - left, size - 1])
+    a, b, inner = (random_expression(part, number) for part in [left, size - 1 - left, size - 1])
     return random.choice([
         f"({a} + {b})", f"({a} + {b})", f"({a} - {b})", f"({a} * {b})", f"({a} / {b})",
         f"√{inner}", f"√({a} + {b})", f"({inner}^{random.randint(-2, 3)})",
@@ -146,11 +159,10 @@ def check_order(expressions):
     assert sorted(re.split(" [<=] ", chain)) == sorted(expressions), chain
 
 
-def main(rounds=150, seed=1):
-    random.seed(seed)
+def check_random_expressions(rounds, number):
     valued = []
     while len(valued) < 2 * rounds:
-        expression = random_expression(random.randint(1, 4))
+        expression = random_expression(random.randint(1, 4), number)
         try:
             value(expression)
             valued.append(expression)
@@ -163,4 +175,10 @@ def main(rounds=150, seed=1):
     check_order(valued[:500])
 
 
-main(*map(int, sys.argv[1:]))
+def main(rounds=150, seed=1):
+    random.seed(seed)
+    check_random_expressions(rounds, tiny_number)
+
+
+if __name__ == "__main__":
+    main(*map(int, sys.argv[1:]))
