@@ -5,6 +5,7 @@ Every line of working is checked, as well as the result. Pass a number of rounds
 search longer.
 """
 import decimal
+import functools
 import os
 import random
 import re
@@ -29,6 +30,9 @@ def subtract(a, b):
     return decimal.Decimal(0) if is_zero else a - b
 
 
+square_root = functools.cache(decimal.Decimal.sqrt)
+
+
 def value(text):
     tokens = re.findall(r"[\d.]+|\S", text.replace("²", "^2").replace("×", "*")) + ["end"]
 
@@ -40,7 +44,7 @@ def value(text):
             radicand = atom()
             if radicand < 0:
                 raise NoValue
-            return radicand.sqrt()
+            return square_root(radicand)
         if eat("("):
             inside = total()
             assert eat(")"), text
