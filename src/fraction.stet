@@ -1,5 +1,7 @@
 // Exact fractions of any size.
 import big { Integer }
+import ./reals/algebra
+import ./reals/real { Real, ratio }
 
 // It's always in lowest terms, so `==` compares values.
 pub type Fraction { pub readonly top: Integer, pub readonly bottom: Integer }
@@ -11,6 +13,8 @@ pub Fraction is Equal
 pub spec fn has_value(fraction: Fraction, top: Int, bottom: Int) -> Bool {
   fraction.top.value() * bottom == top * fraction.bottom.value()
 }
+
+pub spec fn Fraction.real(self) -> Real { ratio(@top.value(), @bottom.value()) }
 
 pub fn gcd(a: Integer, b: Integer) -> Integer { a.magnitude.gcd(b.magnitude).to_integer() }
 
@@ -26,6 +30,7 @@ pub fn exact_quotient(dividend: Integer, divisor: Integer) -> Integer? {
 
 pub fn Fraction.whole(take number: Integer) -> Fraction {
   claim result.top.value() == number.value() and result.bottom.value() == 1
+  claim result.real() == real.whole(number.value()) by { algebra.whole_ratio(number.value(), 1) }
 
   Fraction { top: number, bottom: Integer.from_int(1) }
 }
@@ -35,6 +40,9 @@ pub fn Fraction.from_int(number: Int) -> Fraction { Fraction.whole(Integer.from_
 pub fn Fraction.new(top: Integer, bottom: Integer) -> Fraction {
   require not bottom.is_zero()
   claim has_value(result, top.value(), bottom.value())
+  claim result.real() == ratio(top.value(), bottom.value()) by {
+    algebra.ratios_are_equal(result.top.value(), result.bottom.value(), top.value(), bottom.value())
+  }
 
   if bottom.to_int() == 1 { return Fraction.whole(top) }
   size = gcd(top, bottom)
@@ -45,12 +53,21 @@ pub fn Fraction.new(top: Integer, bottom: Integer) -> Fraction {
   }
 }
 
-pub fn Fraction.is_zero(self) -> Bool { @top.is_zero() }
+pub fn Fraction.is_zero(self) -> Bool {
+  claim result == (@real() == real.whole(0)) by {
+    algebra.ratio_sign(@top.value(), @bottom.value())
+  }
+
+  @top.is_zero()
+}
 
 pub fn Fraction.is_whole(self) -> Bool { @bottom.to_int() == 1 }
 
 pub fn Fraction.negated(self) -> Fraction {
   claim has_value(result, -@top.value(), @bottom.value())
+  claim result.real() == @real().negated() by {
+    algebra.ratio_negated(@top.value(), @bottom.value())
+  }
 
   Fraction { top: @top.neg(), bottom: @bottom }
 }
@@ -61,12 +78,18 @@ pub fn Fraction.plus(self, other: Fraction) -> Fraction {
     @top.value() * other.bottom.value() + other.top.value() * @bottom.value(),
     @bottom.value() * other.bottom.value(),
   )
+  claim result.real() == @real().plus(other.real()) by {
+    algebra.ratios_add(@top.value(), @bottom.value(), other.top.value(), other.bottom.value())
+  }
 
   Fraction(@top.mul(other.bottom).add(other.top.mul(@bottom)), @bottom.mul(other.bottom))
 }
 
 pub fn Fraction.times(self, other: Fraction) -> Fraction {
   claim has_value(result, @top.value() * other.top.value(), @bottom.value() * other.bottom.value())
+  claim result.real() == @real().times(other.real()) by {
+    algebra.ratios_multiply(@top.value(), @bottom.value(), other.top.value(), other.bottom.value())
+  }
 
   Fraction(@top.mul(other.top), @bottom.mul(other.bottom))
 }
@@ -74,6 +97,9 @@ pub fn Fraction.times(self, other: Fraction) -> Fraction {
 pub fn Fraction.reciprocal(self) -> Fraction {
   require not @is_zero()
   claim has_value(result, @bottom.value(), @top.value())
+  claim result.real().times(@real()) == real.whole(1) by {
+    algebra.ratio_inverted(@top.value(), @bottom.value())
+  }
 
   Fraction(@bottom, @top)
 }

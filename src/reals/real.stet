@@ -76,12 +76,22 @@ spec fn Real.reciprocal_if_positive(self) -> Real {
 // This has no meaning for 0.
 pub spec fn Real.reciprocal(self) -> Real {
   opaque
-  @times(@times(self).reciprocal_if_positive())
+  if whole(0).is_below(self) { return @reciprocal_if_positive() }
+  @negated().reciprocal_if_positive().negated()
 }
 
 pub spec fn Real.is_at_most(self, other: Real) -> Bool {
   opaque
   is_at_most(@formula, other.formula)
+}
+
+pub spec fn Real.is_below(self, other: Real) -> Bool { not other.is_at_most(self) }
+
+pub spec fn Real.minus(self, other: Real) -> Real { @plus(other.negated()) }
+
+pub spec fn ratio(top: Int, bottom: Int) -> Real {
+  opaque
+  whole(top).times(whole(bottom).reciprocal())
 }
 
 // These lemmas follow each operation on numbers with the same one on formulas.
@@ -184,6 +194,7 @@ pub proof fn wholes_agree(a: Int, b: Int) {
 }
 
 pub proof fn plus_commutes(x: Real, y: Real) {
+  about x.plus(y)
   claim x.plus(y) == y.plus(x)
 
   (f, g) = (x.formula, y.formula)
@@ -206,6 +217,7 @@ pub proof fn plus_regroups(x: Real, y: Real, z: Real) {
 }
 
 pub proof fn plus_zero(x: Real) {
+  about x.plus(whole(0))
   claim x.plus(whole(0)) == x
 
   f = x.formula
@@ -217,6 +229,7 @@ pub proof fn plus_zero(x: Real) {
 }
 
 pub proof fn plus_negated(x: Real) {
+  about x.negated()
   claim x.plus(x.negated()) == whole(0)
 
   f = x.formula
@@ -229,6 +242,7 @@ pub proof fn plus_negated(x: Real) {
 }
 
 pub proof fn times_commutes(x: Real, y: Real) {
+  about x.times(y)
   claim x.times(y) == y.times(x)
 
   (f, g) = (x.formula, y.formula)
@@ -257,6 +271,7 @@ pub proof fn times_regroups(x: Real, y: Real, z: Real) {
 }
 
 pub proof fn one_times(x: Real) {
+  about whole(1).times(x)
   claim whole(1).times(x) == x
 
   own_formula(x)
@@ -357,20 +372,48 @@ pub proof fn product_is_nonnegative(x: Real, y: Real) {
 }
 
 pub proof fn reciprocal_cancels(x: Real) {
-  require not x.times(x).is_at_most(whole(0))
+  require x != whole(0)
   claim x.times(x.reciprocal()) == whole(1)
 
-  square = x.times(x)
-  (f, inverse) = (square.formula, square.reciprocal_if_positive())
-  own_formula(square)
+  unfold x.reciprocal()
+  if x.is_at_most(whole(0)) {
+    opposite = x.negated()
+    plus_keeps_order(x, whole(0), opposite)
+    order_is_total(opposite, whole(0))
+    positive_cancels(opposite)
+
+    // x × -y and -x × y are equal, as adding x × y to either gives 0 × 0.
+    y = opposite.reciprocal_if_positive()
+    times_distributes(x, y, y.negated())
+    times_distributes(y, x, opposite)
+    zero_absorbs(x)
+    zero_absorbs(y)
+    plus_regroups(x.times(y.negated()), x.times(y), opposite.times(y))
+  } else {
+    positive_cancels(x)
+  }
+}
+
+proof fn zero_absorbs(x: Real) {
+  claim x.times(whole(0)) == whole(0)
+
+  product = x.times(whole(0))
+  times_distributes(x, whole(0), whole(0))
+  plus_regroups(product, product, product.negated())
+}
+
+proof fn positive_cancels(x: Real) {
+  require whole(0).is_below(x)
+  claim x.times(x.reciprocal_if_positive()) == whole(1)
+
+  (f, inverse) = (x.formula, x.reciprocal_if_positive())
+  own_formula(x)
   whole_formula(0)
   whole_formula(1)
-  order_formula(square, f, whole(0), :whole(0))
-  unfold square.reciprocal_if_positive()
+  order_formula(x, f, whole(0), :whole(0))
+  unfold x.reciprocal_if_positive()
   convergence.reciprocal_converges(f)
-  product_formula(square, f, inverse, :reciprocal(f))
+  product_formula(x, f, inverse, :reciprocal(f))
   limits.reciprocal_cancels(f)
-  are_equal(square.times(inverse), :product(f, :reciprocal(f)), whole(1), :whole(1))
-  times_regroups(x, x, inverse)
-  unfold x.reciprocal()
+  are_equal(x.times(inverse), :product(f, :reciprocal(f)), whole(1), :whole(1))
 }
