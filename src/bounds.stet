@@ -1,7 +1,11 @@
 // Exact lower and upper bounds on a real number. Both are whole multiples of 1/scale, and every
 // operation moves its ends outward, so the number is always between them.
+part proofs/bounds
+
 import big { Integer }
 import ./fraction { Fraction }
+import ./reals/algebra
+import ./reals/real { Real, ratio, whole }
 
 pub data Bounds { low: Integer, high: Integer }
 
@@ -10,6 +14,11 @@ pub type Scale = Integer where it.sign() > 0
 // Returns true if top / bottom lies within the bounds, for a positive `bottom`.
 pub spec fn Bounds.holds(self, scale: Int, top: Int, bottom: Int) -> Bool {
   @low.value() * bottom <= top * scale <= @high.value() * bottom
+}
+
+pub spec fn Bounds.contains(self, scale: Scale, x: Real) -> Bool {
+  ratio(@low.value(), scale.value()).is_at_most(x)
+    and x.is_at_most(ratio(@high.value(), scale.value()))
 }
 
 pub fn scale_for(bits: Size) -> Scale { Integer.from_int(1).shl(bits) }
@@ -43,6 +52,7 @@ fn higher(a: Integer, b: Integer) -> Integer {
 
 pub fn Bounds.around(value: Fraction, scale: Scale) -> Bounds {
   claim result.holds(scale.value(), value.top.value(), value.bottom.value())
+  claim result.contains(scale, value.real()) by { holds_fraction(result, scale, value) }
 
   scaled = value.top.mul(scale)
   Bounds { low: round_down(scaled, value.bottom), high: round_up(scaled, value.bottom) }
@@ -57,6 +67,11 @@ pub fn Bounds.is_below(self, other: Bounds) -> Bool {
 
 pub fn Bounds.negated(self) -> Bounds {
   claim result.low.value() == -@high.value() and result.high.value() == -@low.value()
+  claim every scale: Scale, x: Real {
+    if @contains(scale, x) { result.contains(scale, x.negated()) }
+  } by {
+    holds_negation(self, scale, x)
+  }
 
   Bounds { low: @high.neg(), high: @low.neg() }
 }
@@ -64,6 +79,11 @@ pub fn Bounds.negated(self) -> Bounds {
 pub fn Bounds.plus(self, other: Bounds) -> Bounds {
   claim result.low.value() == @low.value() + other.low.value()
   claim result.high.value() == @high.value() + other.high.value()
+  claim every scale: Scale, x: Real, y: Real {
+    if @contains(scale, x) and other.contains(scale, y) { result.contains(scale, x.plus(y)) }
+  } by {
+    holds_sum(self, other, scale, x, y)
+  }
 
   Bounds { low: @low.add(other.low), high: @high.add(other.high) }
 }
@@ -73,12 +93,20 @@ pub spec fn Bounds.holds_product(self, scale: Int, x: Int, y: Int) -> Bool {
   @low.value() * scale <= x * y <= @high.value() * scale
 }
 
+pub spec fn Bounds.holds_corners(self, scale: Scale, a: Bounds, b: Bounds) -> Bool {
+  @holds_product(scale.value(), a.low.value(), b.low.value())
+    and @holds_product(scale.value(), a.low.value(), b.high.value())
+    and @holds_product(scale.value(), a.high.value(), b.low.value())
+    and @holds_product(scale.value(), a.high.value(), b.high.value())
+}
+
 // A product is at its least and greatest where each factor is at one of its ends.
 pub fn Bounds.times(self, other: Bounds, scale: Scale) -> Bounds {
-  claim every x: Int, y: Int {
-    if @low.value() <= x <= @high.value() and other.low.value() <= y <= other.high.value() {
-      result.holds_product(scale.value(), x, y)
-    }
+  claim result.holds_corners(scale, self, other)
+  claim every x: Real, y: Real {
+    if @contains(scale, x) and other.contains(scale, y) { result.contains(scale, x.times(y)) }
+  } by {
+    holds_every_product(result, self, other, scale, x, y)
   }
 
   (a, b) = (@low.mul(other.low), @low.mul(other.high))
@@ -105,6 +133,14 @@ pub fn Bounds.reciprocal(self, scale: Scale) -> Bounds? {
       <= found.low.value() * @high.value()
   }
 
+  claim every x: Real {
+    if result is some(found) and @contains(scale, x) {
+      x != whole(0) and found.contains(scale, x.reciprocal())
+    }
+  } by {
+    if result is some(found) { holds_reciprocal(found, self, scale, x) }
+  }
+
   if @low.sign() * @high.sign() <= 0 { return none }
   one = scale.mul(scale)
   if @low.sign() > 0 {
@@ -125,6 +161,14 @@ pub fn Bounds.root(self, scale: Scale) -> Bounds? {
   claim if result is some(found) {
     found.high.value() >= 0
       and found.high.value() * found.high.value() >= @high.value() * scale.value()
+  }
+
+  claim every x: Real {
+    if result is some(found) and @contains(scale, x) {
+      whole(0).is_at_most(x) and found.contains(scale, x.root())
+    }
+  } by {
+    if result is some(found) { holds_root(found, self, scale, x) }
   }
 
   if @low.sign() < 0 { return none }
