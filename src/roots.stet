@@ -53,7 +53,7 @@ fn Roots.find_or_make_root(edit self, radicand: Number) -> Number {
   peers = @nested.filter(root => root.depth == depth)
   if @root_using(radicand, depth, peers) is some(root) { return root }
 
-  root = Frozen.of(Root { depth, id: @next_id(), radicand })
+  root = Frozen.of(Root(depth, @next_id(), radicand))
   @nested.push(root)
   Number.from_root(root)
 }
@@ -94,7 +94,7 @@ fn Roots.root_of_large(edit self, whole: Integer) -> Number {
 fn Roots.whole_root(edit self, whole: Integer) -> Number {
   if not @wholes.has(whole) {
     radicand: Number = :fraction(Fraction.whole(whole))
-    @wholes[whole] = Frozen.of(Root { depth: 1, id: @next_id(), radicand })
+    @wholes[whole] = Frozen.of(Root(1, @next_id(), radicand))
   }
 
   Number.from_root(@wholes[whole])

@@ -7,7 +7,7 @@ pub type Small = Int where -4 <= it <= 4
 pub data Sample { coefficients: [Small; 6] }
 
 fn root(depth: Int, id: Int, radicand: Number) -> Number {
-  Number.from_root(Frozen.of(Root { depth, id, radicand }))
+  Number.from_root(Frozen.of(Root(depth, id, radicand)))
 }
 
 pub fn Sample.number(self) -> Number {

@@ -220,6 +220,27 @@ pub proof fn is_the_root(x: Real, y: Real) {
   order_is_total(y, x.root())
 }
 
+// Powers.
+
+proof fn exponents_add(x: Real, m: Int, n: Int) {
+  require m >= 0, n >= 0
+  claim x.power(m + n) == x.power(m).times(x.power(n))
+
+  if n > 0 {
+    exponents_add(x, m, n - 1)
+    times_regroups(x.power(m), x.power(n - 1), x)
+  }
+}
+
+pub proof fn power_by_halves(x: Real, n: Int) {
+  require n >= 0
+
+  spec even_part = x.power(n / 2).times(x.power(n / 2))
+  claim x.power(n) == if n % 2 == 1 { even_part.times(x) } else { even_part }
+
+  exponents_add(x, n / 2, n / 2)
+}
+
 // Fractions.
 
 pub proof fn ratio_times_bottom(top: Int, bottom: Int) {

@@ -89,6 +89,10 @@ pub spec fn Real.is_below(self, other: Real) -> Bool { not other.is_at_most(self
 
 pub spec fn Real.minus(self, other: Real) -> Real { @plus(other.negated()) }
 
+pub spec fn Real.power(self, exponent: Int) -> Real {
+  if exponent <= 0 { whole(1) } else { @power(exponent - 1).times(self) }
+}
+
 pub spec fn ratio(top: Int, bottom: Int) -> Real {
   opaque
   whole(top).times(whole(bottom).reciprocal())
