@@ -3,6 +3,7 @@ import big { Integer }
 import scan { Scanner }
 import system
 import ./fraction { Fraction }
+import ./reals/real { Real, whole }
 
 pub type Expression =
   | number(Fraction)
@@ -13,6 +14,51 @@ pub type Expression =
   | root(Expression)
 
 pub data Factor { is_divisor: Bool, value: Expression }
+
+// What an expression means. The claims on evaluating and comparing are all in these terms.
+pub spec fn Expression.real(self) -> Real {
+  match self {
+    :number(value) => value.real()
+    :negative(inner) => inner.real().negated()
+    :sum(terms) => sum_of(terms, terms.size)
+    :product(first, rest) => first.real().times(product_of(rest, rest.size))
+    :power(base, exponent) => if exponent < 0 {
+      base.real().power(-exponent).reciprocal()
+    } else {
+      base.real().power(exponent)
+    }
+    :root(inner) => inner.real().root()
+  }
+}
+
+pub spec fn Factor.real(self) -> Real {
+  if @is_divisor { @value.real().reciprocal() } else { @value.real() }
+}
+
+// These two are about the first `count` items.
+pub spec fn sum_of(terms: [Expression], count: Int) -> Real {
+  if not 0 < count <= terms.size { return whole(0) }
+  sum_of(terms, count - 1).plus(terms[count - 1].real())
+}
+
+pub spec fn product_of(factors: [Factor], count: Int) -> Real {
+  if not 0 < count <= factors.size { return whole(1) }
+  product_of(factors, count - 1).times(factors[count - 1].real())
+}
+
+// `real` only means something if this is true.
+pub spec fn Expression.has_value(self) -> Bool {
+  match self {
+    :number(_) => true
+    :negative(inner) => inner.has_value()
+    :sum(terms) => every term in terms { term.has_value() }
+    :product(first, rest) => first.has_value() and every factor in rest {
+      factor.value.has_value() and not (factor.is_divisor and factor.value.real() == whole(0))
+    }
+    :power(base, exponent) => base.has_value() and (exponent > 0 or base.real() != whole(0))
+    :root(inner) => inner.has_value() and whole(0).is_at_most(inner.real())
+  }
+}
 
 pub data Unreadable { column: Int, message: Text }
 

@@ -4,6 +4,8 @@
 import big { Integer }
 import ./fraction { Fraction, exact_quotient, gcd }
 import ./number { Number, Root }
+import ./reals/algebra
+import ./reals/real
 import ./squares
 
 // The roots that have been made. Numbers can only be combined if they come from the same Roots.
@@ -34,12 +36,23 @@ pub fn with_roots<R, E>(work: fn(edit Roots) -> R fails E | LateFactor) -> R fai
 }
 
 pub fn is_root_of(root: Number, radicand: Number) -> Bool {
+  claim if result {
+    real.whole(0).is_at_most(radicand.real()) and root.real() == radicand.real().root()
+  } by {
+    algebra.is_the_root(radicand.real(), root.real())
+  }
+
   root.sign() >= 0 and root.squared().equals(radicand)
 }
 
 // Returns the nonnegative square root.
 pub fn Roots.root_of(edit self, radicand: Number) -> Number {
   claim if succeeds { is_root_of(result, radicand) }
+  claim if succeeds {
+    real.whole(0).is_at_most(radicand.real()) and result.real() == radicand.real().root()
+  }
+
+  claim (fails NegativeRadicand(_)) == radicand.real().is_below(real.whole(0))
 
   if radicand.sign() < 0 { fail NegativeRadicand {} }
   root = @find_or_make_root(radicand)

@@ -220,7 +220,26 @@ pub proof fn is_the_root(x: Real, y: Real) {
   order_is_total(y, x.root())
 }
 
+pub proof fn common_factor_cancels(top: Real, bottom: Real, factor: Real, inverse: Real) {
+  require inverse.times(bottom.times(factor)) == whole(1)
+  claim bottom != whole(0) and top.times(factor).times(inverse) == top.times(bottom.reciprocal())
+
+  times_regroups(inverse, factor, bottom)
+  is_the_reciprocal(bottom, inverse.times(factor))
+  times_regroups(top, factor, inverse)
+}
+
 // Powers.
+
+pub proof fn power_is_zero(x: Real, n: Int) {
+  claim (x.power(n) == whole(0)) == (n > 0 and x == whole(0))
+
+  wholes_differ(0, 1)
+  if n > 0 {
+    power_is_zero(x, n - 1)
+    product_is_zero(x.power(n - 1), x)
+  }
+}
 
 proof fn exponents_add(x: Real, m: Int, n: Int) {
   require m >= 0, n >= 0
@@ -239,6 +258,17 @@ pub proof fn power_by_halves(x: Real, n: Int) {
   claim x.power(n) == if n % 2 == 1 { even_part.times(x) } else { even_part }
 
   exponents_add(x, n / 2, n / 2)
+}
+
+pub proof fn power_of_reciprocal(x: Real, n: Int) {
+  require x != whole(0)
+  claim x.reciprocal().power(n).times(x.power(n)) == whole(1)
+
+  if n > 0 {
+    power_of_reciprocal(x, n - 1)
+    real.reciprocal_cancels(x)
+    products_interchange(x.reciprocal().power(n - 1), x.reciprocal(), x.power(n - 1), x)
+  }
 }
 
 // Fractions.
