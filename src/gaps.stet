@@ -3,8 +3,18 @@
 import big { Integer }
 import ./bounds { Bounds, Scale }
 import ./fraction { Fraction }
+import ./reals/algebra
+import ./reals/real { Real, ratio }
 
 pub data Gap { is_first_less: Bool, between: Fraction }
+
+// Returns true if the fraction is strictly between the two, and they're the way round that it says.
+pub spec fn Gap.separates(self, first: Real, second: Real) -> Bool {
+  (lesser, greater) = if @is_first_less { (first, second) } else { (second, first) }
+  lesser.is_below(@between.real())
+    and @between.real().is_below(greater)
+    and lesser.is_below(greater)
+}
 
 pub fn is_between(lesser: Bounds, middle: Fraction, greater: Bounds, scale: Scale) -> Bool {
   claim result
@@ -29,12 +39,49 @@ pub fn find(first: Bounds, second: Bounds, scale: Scale) -> Gap? {
     }
   }
 
+  claim every x: Real, y: Real {
+    if result is some(gap) and first.contains(scale, x) and second.contains(scale, y) {
+      gap.separates(x, y)
+    }
+  } by {
+    if result is some(gap) {
+      if gap.is_first_less {
+        parts_all_values(first, gap.between, second, scale, x, y)
+      } else {
+        parts_all_values(second, gap.between, first, scale, y, x)
+      }
+    }
+  }
+
   is_first_less = first.is_below(second)
   if not is_first_less and not second.is_below(first) { return none }
   (lesser, greater) = if is_first_less { (first, second) } else { (second, first) }
   between = simple_fraction(Fraction(lesser.high, scale), Fraction(greater.low, scale))
   if not is_between(lesser, between, greater, scale) { panic("the fraction isn't in the gap") }
   Gap { is_first_less, between }
+}
+
+proof fn parts_all_values(
+  lesser: Bounds,
+  middle: Fraction,
+  greater: Bounds,
+  scale: Scale,
+  x: Real,
+  y: Real,
+) {
+  spec (top, bottom, s) = (middle.top.value(), middle.bottom.value(), scale.value())
+
+  require lesser.contains(scale, x), greater.contains(scale, y)
+  require lesser.high.value() * bottom < top * s < greater.low.value() * bottom
+
+  claim x.is_below(middle.real()) and middle.real().is_below(y) and x.is_below(y)
+
+  between = middle.real()
+  algebra.ratios_compare(top, bottom, lesser.high.value(), s)
+  algebra.ratios_compare(greater.low.value(), s, top, bottom)
+  if between.is_at_most(x) { real.order_chains(between, x, ratio(lesser.high.value(), s)) }
+  if y.is_at_most(between) { real.order_chains(ratio(greater.low.value(), s), y, between) }
+  algebra.below_chains(x, between, y)
 }
 
 // Returns the fraction with the smallest denominator that's strictly between two others, by

@@ -78,6 +78,14 @@ pub proof fn difference_of_squares(x: Real, y: Real) {
   sums_interchange(x.times(x), x.times(y), y.times(y).negated(), x.times(y).negated())
 }
 
+pub proof fn below_chains(x: Real, y: Real, z: Real) {
+  require x.is_below(y), y.is_below(z)
+  claim x.is_below(z)
+
+  order_is_total(y, z)
+  if z.is_at_most(x) { order_chains(y, z, x) }
+}
+
 pub proof fn order_by_difference(x: Real, y: Real) {
   claim x.is_at_most(y) == whole(0).is_at_most(y.minus(x))
   claim x.is_at_most(y) == x.minus(y).is_at_most(whole(0))
@@ -263,12 +271,15 @@ pub proof fn power_by_halves(x: Real, n: Int) {
 pub proof fn power_of_reciprocal(x: Real, n: Int) {
   require x != whole(0)
   claim x.reciprocal().power(n).times(x.power(n)) == whole(1)
+  claim x.reciprocal().power(n) == x.power(n).reciprocal()
 
   if n > 0 {
     power_of_reciprocal(x, n - 1)
     real.reciprocal_cancels(x)
     products_interchange(x.reciprocal().power(n - 1), x.reciprocal(), x.power(n - 1), x)
   }
+
+  is_the_reciprocal(x.power(n), x.reciprocal().power(n))
 }
 
 // Fractions.
