@@ -3,11 +3,14 @@ import ./effort
 import ./evaluation
 import ./expression { Expression }
 import ./form { Form }
+import ./reals/real { Real }
 import ./roots
 import ./working { Step, Working }
 
 // `reduction` is none if it took too long.
 pub data Answer { written: Text, expression: Expression, reduction: Reduction? }
+
+pub spec fn Answer.real(self) -> Real { @expression.real() }
 
 pub data Reduction { form: Form, steps: List<Step> }
 
@@ -37,6 +40,8 @@ fn read(text: Str) -> Expression {
 }
 
 pub fn reduce(parsed: Expression, shows_working: Bool) -> Reduction {
+  claim succeeds == parsed.has_value()
+
   roots.with_roots((edit known) => {
     var working = Working(is_wanted: shows_working)
     value = evaluation.evaluate(parsed, edit known, edit working)

@@ -47,7 +47,6 @@ pub fn is_root_of(root: Number, radicand: Number) -> Bool {
 
 // Returns the nonnegative square root.
 pub fn Roots.root_of(edit self, radicand: Number) -> Number {
-  claim if succeeds { is_root_of(result, radicand) }
   claim if succeeds {
     real.whole(0).is_at_most(radicand.real()) and result.real() == radicand.real().root()
   }
