@@ -53,6 +53,10 @@ pub fn exact_quotient(dividend: Integer, divisor: Integer) -> Integer? {
     divisor.value() != 0 and quotient.value() * divisor.value() == dividend.value()
   }
 
+  claim if dividend.value() >= 0 and divisor.value() > 0 {
+    (result is none) == (dividend.value() % divisor.value() != 0)
+  }
+
   division = try dividend.div_rem_floor(divisor)
   if division.remainder.is_zero() { take division.quotient } else { none }
 }

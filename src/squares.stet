@@ -1,6 +1,9 @@
 // Pulls the square factors out of a whole number.
+part proofs/squares
+
 import big { Integer }
 import ./fraction { exact_quotient }
+import ./proofs/divisors { divides, has_no_factor_below, is_prime }
 
 // Nobody knows how to find large prime factors quickly, so the search stops here.
 pub const largest_tried = 1_000_000
@@ -16,6 +19,18 @@ pub spec fn product(numbers: [Int]) -> Int {
 
 pub spec fn Split.value(self) -> Int {
   @outside.value() * @outside.value() * product(@primes) * @rest.value()
+}
+
+// Returns true if every factor below `end` is out of `rest`, and the list has primes below it, in
+// order.
+pub spec fn Split.is_done_below(self, end: Int) -> Bool {
+  @rest.value() > 0 and has_no_factor_below(@rest.value(), end) and are_primes_below(@primes, end)
+}
+
+pub spec fn are_primes_below(numbers: [Int], end: Int) -> Bool {
+  (every n in numbers { is_prime(n) and n < end }) and every later in 0..numbers.size {
+    every earlier in 0..later { numbers[earlier] < numbers[later] }
+  }
 }
 
 // Returns what stays under the root.
@@ -41,12 +56,23 @@ pub fn whole_root(number: Integer) -> Integer? {
 pub fn split(number: Integer) -> Split {
   require number.sign() > 0
   claim result.value() == number.value()
+  claim result.is_done_below(largest_tried + 1)
+
+  // No square of a number up to `largest_tried` is left under the root.
+  claim every root in 2..=largest_tried {
+    not divides(root * root, product(result.primes) * result.rest.value())
+  } by {
+    leaves_no_square(result, root)
+  }
 
   var found = Split { outside: Integer.from_int(1), primes: [], rest: number }
-  var divisor = 2
+  var from = 2
   while not found.take_square_rest() {
-    divisor = next_prime_factor(found.rest, divisor) else break
-    found.take_prime(divisor)
+    invariant 2 <= from <= largest_tried + 1 and found.is_done_below(from)
+
+    prime = next_prime_factor(found.rest, from) else break
+    found.take_prime(prime)
+    from = prime + 1
   }
 
   found
@@ -55,6 +81,7 @@ pub fn split(number: Integer) -> Split {
 // If `rest` is a square, this moves it outside and returns true.
 fn Split.take_square_rest(edit self) -> Bool {
   claim @value() == (old self).value()
+  claim @primes == old @primes and @rest.value() == if result { 1 } else { (old self).rest.value() }
 
   root = whole_root(@rest) else return false
   @outside = @outside.mul(root)
@@ -64,18 +91,24 @@ fn Split.take_square_rest(edit self) -> Bool {
 
 // Moves every factor `prime` out of `rest`: the pairs go outside, and one left over is listed.
 fn Split.take_prime(edit self, prime: Int) {
+  proved require is_prime(prime) and @is_done_below(prime)
   claim @value() == (old self).value()
+  claim @is_done_below(prime + 1)
 
   factor = Integer.from_int(prime)
   square = factor.mul(factor)
   while exact_quotient(@rest, square) is some(rest) {
     invariant @value() == (old self).value()
+    invariant @rest.value() > 0 and has_no_factor_below(@rest.value(), prime)
 
+    proof divisors.factor_has_no_factor(rest.value(), square.value(), prime)
     @outside = @outside.mul(factor)
     @rest = rest
   }
 
   if exact_quotient(@rest, factor) is some(rest) {
+    proof divisors.factor_has_no_factor(rest.value(), prime, prime)
+    proof if divides(prime, rest.value()) { square_divides(prime, rest.value()) }
     @primes.push(prime)
     @rest = rest
   }
@@ -84,14 +117,30 @@ fn Split.take_prime(edit self, prime: Int) {
 // Returns the smallest prime factor if it's at most `largest_tried`, given that none is below
 // `from`.
 fn next_prime_factor(number: Integer, from: Int) -> Int? {
+  proved require from >= 2 and number.value() > 0 and has_no_factor_below(number.value(), from)
+  claim if result is some(prime) {
+    from <= prime <= largest_tried and is_prime(prime) and divides(prime, number.value())
+  }
+
+  claim has_no_factor_below(number.value(), result else largest_tried + 1)
+
   small = number.to_int()
-  for divisor in from..=largest_tried {
+  for divisor in from..largest_tried + 1 {
+    invariant has_no_factor_below(number.value(), divisor)
+
     if small is some(prime) and divisor * divisor > prime {
-      return if prime <= largest_tried { prime } else { none }
+      proof if prime >= 2 { divisors.prime_past_its_root(prime, divisor) }
+      prove divides(prime, prime)
+      return if 2 <= prime <= largest_tried { prime } else { none }
     }
 
     if (divisor == 2 or divisor % 2 == 1) and remainder(number, u64(divisor)) == 0 {
+      proof divisors.least_factor_is_prime(number.value(), divisor)
       return divisor
+    }
+
+    proof if divisor % 2 == 0 and divides(divisor, number.value()) {
+      divisors.divides_chains(2, divisor, number.value())
     }
   }
 
@@ -101,11 +150,19 @@ fn next_prime_factor(number: Integer, from: Int) -> Int? {
 // This takes half a limb at a time, so that the search allocates nothing.
 fn remainder(number: Integer, divisor: u64) -> u64 {
   require 1 <= divisor <= largest_tried
+  claim result == number.magnitude.value() % divisor
 
   var left: u64 = 0
-  for limb in reverse number.magnitude.limbs {
-    left = ((left << 32) | (limb >> 32)) % divisor
-    left = ((left << 32) | (limb & 0xffff_ffff)) % divisor
+  spec limbs = number.magnitude.limbs
+  for at, limb in reverse number.magnitude.limbs {
+    invariant left == big.limbs_value(limbs[at..]) % divisor
+
+    spec above = big.limbs_value(limbs[at + 1..])
+    proof big.value_split_at_limb(limbs, at)
+    proof remainder_step(above, limb >> 32, divisor)
+    proof remainder_step(above * 0x1_0000_0000 + (limb >> 32), limb & 0xffff_ffff, divisor)
+    left = (left * 0x1_0000_0000 + (limb >> 32)) % divisor
+    left = (left * 0x1_0000_0000 + (limb & 0xffff_ffff)) % divisor
   }
 
   left
