@@ -196,9 +196,7 @@ proof fn squaring_keeps_sign(left: Real, right: Real) {
   claim whole(0).is_below(left.minus(right)) == right.is_below(left)
 
   real.order_is_total(left, whole(0))
-  real.order_is_total(right, whole(0))
   algebra.squaring_keeps_order(left, right)
-  algebra.squaring_keeps_order(right, left)
   algebra.order_by_difference(left, right)
   algebra.order_by_difference(right, left)
   algebra.order_by_difference(left.times(left), right.times(right))

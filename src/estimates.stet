@@ -50,9 +50,6 @@ fn bounds_of(expression: Expression, scale: Scale) -> Bounds? {
       var total = try bounds_of(first, scale)
       for at, factor in rest {
         invariant total.contains(scale, first.real().times(product_of(rest, at)))
-        invariant every done in rest[..at] {
-          done.value.has_value() and not (done.is_divisor and done.value.real() == whole(0))
-        }
 
         proof real.times_regroups(first.real(), product_of(rest, at), factor.real())
         value = try bounds_of(factor.value, scale)

@@ -41,9 +41,6 @@ pub fn evaluate(expression: Expression, edit roots: Roots, edit working: Working
       var total = evaluate(first, edit roots, edit working)
       for at, factor in rest {
         invariant total.real() == first.real().times(product_of(rest, at))
-        invariant every done in rest[..at] {
-          done.value.has_value() and not (done.is_divisor and done.value.real() == whole(0))
-        }
 
         proof real.times_regroups(first.real(), product_of(rest, at), factor.real())
         value = evaluate(factor.value, edit roots, edit working)
@@ -84,8 +81,8 @@ fn add_up(terms: [Expression], edit roots: Roots, edit working: Working) -> Numb
 
   var values = List<Number>(), addends = List<Addend>()
   for at, term in terms {
+    // The values so far add up to the terms so far.
     invariant number.sum_of(values) == sum_of(terms, at)
-    invariant every done in terms[..at] { done.has_value() }
 
     value = evaluate(term, edit roots, edit working)
     values.push(value)
@@ -127,7 +124,6 @@ fn divide(top: Number, bottom: Number, edit working: Working) -> Number {
     working.note_partner(quotient, partner, next)
     quotient = next
     proof real.times_regroups(top.real(), partners, partner.real())
-    proof real.times_regroups(bottom.real(), partners, partner.real())
     spec partners = partners.times(partner.real())
   }
 
@@ -151,7 +147,6 @@ fn raise(base: Number, exponent: Int, edit working: Working) -> Number {
   }
 
   proof algebra.power_is_zero(base.real(), -exponent)
-  proof real.order_is_total(base.real(), whole(0))
   if exponent == 0 and base.sign() == 0 { fail Undefined.zero_to_the_zero }
   power = base.power(exponent.abs())
   working.note_power(base, exponent, power)

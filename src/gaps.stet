@@ -80,7 +80,6 @@ proof fn parts_all_values(
   algebra.ratios_compare(top, bottom, lesser.high.value(), s)
   algebra.ratios_compare(greater.low.value(), s, top, bottom)
   if between.is_at_most(x) { real.order_chains(between, x, ratio(lesser.high.value(), s)) }
-  if y.is_at_most(between) { real.order_chains(ratio(greater.low.value(), s), y, between) }
   algebra.below_chains(x, between, y)
 }
 

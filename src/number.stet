@@ -41,7 +41,6 @@ pub spec fn sum_of(values: [Number]) -> Real {
 
 pub fn Root.new(depth: Int, id: Int, take radicand: Number) -> Root {
   if radicand.sign() <= 0 { panic("a root is only made of a positive number") }
-  proof real.order_is_total(radicand.real(), whole(0))
   Root { depth, id, radicand }
 }
 

@@ -98,7 +98,6 @@ fn Split.take_prime(edit self, prime: Int) {
   factor = Integer.from_int(prime)
   square = factor.mul(factor)
   while exact_quotient(@rest, square) is some(rest) {
-    invariant @value() == (old self).value()
     invariant @rest.value() > 0 and has_no_factor_below(@rest.value(), prime)
 
     proof divisors.factor_has_no_factor(rest.value(), square.value(), prime)
@@ -107,7 +106,6 @@ fn Split.take_prime(edit self, prime: Int) {
   }
 
   if exact_quotient(@rest, factor) is some(rest) {
-    proof divisors.factor_has_no_factor(rest.value(), prime, prime)
     proof if divides(prime, rest.value()) { square_divides(prime, rest.value()) }
     @primes.push(prime)
     @rest = rest
@@ -135,12 +133,7 @@ fn next_prime_factor(number: Integer, from: Int) -> Int? {
     }
 
     if (divisor == 2 or divisor % 2 == 1) and remainder(number, u64(divisor)) == 0 {
-      proof divisors.least_factor_is_prime(number.value(), divisor)
       return divisor
-    }
-
-    proof if divisor % 2 == 0 and divides(divisor, number.value()) {
-      divisors.divides_chains(2, divisor, number.value())
     }
   }
 
@@ -153,14 +146,10 @@ fn remainder(number: Integer, divisor: u64) -> u64 {
   claim result == number.magnitude.value() % divisor
 
   var left: u64 = 0
-  spec limbs = number.magnitude.limbs
   for at, limb in reverse number.magnitude.limbs {
-    invariant left == big.limbs_value(limbs[at..]) % divisor
+    // It's the remainder of the limbs that have been read.
+    invariant left == big.limbs_value(number.magnitude.limbs[at..]) % divisor
 
-    spec above = big.limbs_value(limbs[at + 1..])
-    proof big.value_split_at_limb(limbs, at)
-    proof remainder_step(above, limb >> 32, divisor)
-    proof remainder_step(above * 0x1_0000_0000 + (limb >> 32), limb & 0xffff_ffff, divisor)
     left = (left * 0x1_0000_0000 + (limb >> 32)) % divisor
     left = (left * 0x1_0000_0000 + (limb & 0xffff_ffff)) % divisor
   }

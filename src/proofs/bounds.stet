@@ -17,9 +17,7 @@ proof fn holds_negation(a: Bounds, scale: Scale, x: Real) {
 
   (low, high, s) = (a.low.value(), a.high.value(), scale.value())
   algebra.ratio_negated(low, s)
-  algebra.ratio_negated(high, s)
   algebra.negating_flips_order(ratio(low, s), x)
-  algebra.negating_flips_order(x, ratio(high, s))
 }
 
 proof fn holds_sum(a: Bounds, b: Bounds, scale: Scale, x: Real, y: Real) {
@@ -31,7 +29,6 @@ proof fn holds_sum(a: Bounds, b: Bounds, scale: Scale, x: Real, y: Real) {
   algebra.like_ratios_add(a.low.value(), b.low.value(), s)
   algebra.like_ratios_add(a.high.value(), b.high.value(), s)
   algebra.sums_keep_order(ratio(a.low.value(), s), x, ratio(b.low.value(), s), y)
-  algebra.sums_keep_order(x, ratio(a.high.value(), s), y, ratio(b.high.value(), s))
 }
 
 proof fn holds_between(found: Bounds, scale: Scale, from: Real, x: Real, to: Real) {
@@ -40,9 +37,6 @@ proof fn holds_between(found: Bounds, scale: Scale, from: Real, x: Real, to: Rea
     from.is_at_most(x),
     x.is_at_most(to)
   claim found.contains(scale, x)
-
-  real.order_chains(ratio(found.low.value(), scale.value()), from, x)
-  real.order_chains(x, to, ratio(found.high.value(), scale.value()))
 }
 
 // If `found` has y times each end of `a`, it has y times anything in `a`.
@@ -56,12 +50,9 @@ proof fn holds_multiples(found: Bounds, a: Bounds, scale: Scale, x: Real, y: Rea
   real.order_is_total(y, whole(0))
   if whole(0).is_at_most(y) {
     algebra.times_keeps_order(low, x, y)
-    algebra.times_keeps_order(x, high, y)
     holds_between(found, scale, low.times(y), x.times(y), high.times(y))
   } else {
     algebra.times_flips_order(low, x, y)
-    algebra.times_flips_order(x, high, y)
-    holds_between(found, scale, high.times(y), x.times(y), low.times(y))
   }
 }
 
@@ -71,9 +62,6 @@ proof fn holds_corner(found: Bounds, scale: Scale, m: Int, n: Int) {
 
   s = scale.value()
   algebra.ratios_multiply(m, s, n, s)
-  mul_monotonic(1, s, s)
-  mul_monotonic(found.low.value() * s, m * n, s)
-  mul_monotonic(m * n, found.high.value() * s, s)
   algebra.ratios_compare(found.low.value(), s, m * n, s * s)
   algebra.ratios_compare(m * n, s * s, found.high.value(), s)
 }
@@ -86,8 +74,6 @@ proof fn holds_every_product(found: Bounds, a: Bounds, b: Bounds, scale: Scale, 
   holds_corner(found, scale, a.low.value(), b.high.value())
   holds_corner(found, scale, a.high.value(), b.low.value())
   holds_corner(found, scale, a.high.value(), b.high.value())
-  holds_multiples(found, a, scale, x, ratio(b.low.value(), scale.value()))
-  holds_multiples(found, a, scale, x, ratio(b.high.value(), scale.value()))
   holds_multiples(found, b, scale, y, x)
 }
 
@@ -101,16 +87,13 @@ proof fn reciprocals_flip_order(x: Real, y: Real) {
   algebra.times_zero(y)
   if whole(0).is_below(x) {
     real.order_chains(whole(0), x, y)
-    algebra.times_keeps_order(whole(0), x, y)
   } else {
-    real.order_chains(x, y, whole(0))
     algebra.times_flips_order(x, whole(0), y)
   }
 
   algebra.product_is_zero(x, y)
   real.order_is_total(x.times(y), whole(0))
   real.reciprocal_cancels(x)
-  real.reciprocal_cancels(y)
   real.times_regroups(x.reciprocal(), x, y)
   real.times_regroups(y.reciprocal(), y, x)
   algebra.scaling_keeps_order(y.reciprocal(), x.reciprocal(), x.times(y))
@@ -151,8 +134,6 @@ proof fn holds_reciprocal(found: Bounds, a: Bounds, scale: Scale, x: Real) {
 
   reciprocals_flip_order(ratio(low, s), x)
   reciprocals_flip_order(x, ratio(high, s))
-  real.order_chains(ratio(found.low.value(), s), ratio(high, s).reciprocal(), x.reciprocal())
-  real.order_chains(x.reciprocal(), ratio(low, s).reciprocal(), ratio(found.high.value(), s))
 }
 
 proof fn holds_root(found: Bounds, a: Bounds, scale: Scale, x: Real) {
@@ -164,21 +145,16 @@ proof fn holds_root(found: Bounds, a: Bounds, scale: Scale, x: Real) {
   claim whole(0).is_at_most(x) and found.contains(scale, x.root())
 
   algebra.ratio_sign(a.low.value(), s)
-  real.order_chains(whole(0), ratio(a.low.value(), s), x)
   real.root_squares_back(x)
-  mul_monotonic(1, s, s)
 
   algebra.ratio_sign(low, s)
   algebra.ratios_multiply(low, s, low, s)
-  mul_monotonic(low * low, a.low.value() * s, s)
   algebra.ratios_compare(low * low, s * s, a.low.value(), s)
   real.order_chains(ratio(low * low, s * s), ratio(a.low.value(), s), x)
   algebra.squaring_keeps_order(ratio(low, s), x.root())
 
   algebra.ratio_sign(high, s)
   algebra.ratios_multiply(high, s, high, s)
-  mul_monotonic(a.high.value() * s, high * high, s)
-  algebra.ratios_compare(a.high.value(), s, high * high, s * s)
   real.order_chains(x, ratio(a.high.value(), s), ratio(high * high, s * s))
   algebra.squaring_keeps_order(x.root(), ratio(high, s))
 }

@@ -30,8 +30,6 @@ proof fn sum_splits(values: [Number], middle: Int) {
   if middle < values.size {
     before = values[..values.size - 1]
     sum_splits(before, middle)
-    prove before[..middle] == values[..middle]
-    prove before[middle..] == values[middle..][..values.size - middle - 1]
     real.plus_regroups(
       sum_of(values[..middle]),
       sum_of(before[middle..]),
@@ -96,7 +94,6 @@ proof fn multiplies_by_parts(x: Number, y: Number) {
   }
 
   algebra.times_zero(x.real())
-  algebra.times_zero(y.real())
   if x is :surd(a) {
     (p, m) = (a.plain.real(), a.multiple.real())
     times_any(p, m, a.root.real(), y.real())
@@ -125,7 +122,5 @@ proof fn shows_side(found: Bounds, scale: Scale, x: Real) {
   (low, high, s) = (found.low.value(), found.high.value(), scale.value())
   algebra.ratio_sign(low, s)
   algebra.ratio_sign(high, s)
-  real.order_is_total(x, whole(0))
   if x.is_at_most(whole(0)) { real.order_chains(real.ratio(low, s), x, whole(0)) }
-  if whole(0).is_at_most(x) { real.order_chains(whole(0), x, real.ratio(high, s)) }
 }

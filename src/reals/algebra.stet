@@ -18,7 +18,6 @@ pub proof fn minus_undoes_plus(x: Real, y: Real) {
   claim (x.minus(y) == whole(0)) == (x == y)
 
   plus_regroups(x, y.negated(), y)
-  plus_regroups(x, y, y.negated())
 }
 
 pub proof fn times_zero(x: Real) {
@@ -46,18 +45,14 @@ pub proof fn sums_interchange(a: Real, b: Real, c: Real, d: Real) {
   claim a.plus(b).plus(c.plus(d)) == a.plus(c).plus(b.plus(d))
 
   plus_regroups(a, b, c.plus(d))
-  plus_regroups(b, c, d)
   plus_regroups(c, b, d)
-  plus_regroups(a, c, b.plus(d))
 }
 
 pub proof fn products_interchange(a: Real, b: Real, c: Real, d: Real) {
   claim a.times(b).times(c.times(d)) == a.times(c).times(b.times(d))
 
-  times_regroups(a, b, c.times(d))
   times_regroups(b, c, d)
   times_regroups(c, b, d)
-  times_regroups(a, c, b.times(d))
 }
 
 pub proof fn negated_sum(x: Real, y: Real) {
@@ -92,10 +87,6 @@ pub proof fn order_by_difference(x: Real, y: Real) {
 
   minus_undoes_plus(y, x)
   minus_undoes_plus(x, y)
-  if x.is_at_most(y) {
-    plus_keeps_order(x, y, x.negated())
-    plus_keeps_order(x, y, y.negated())
-  }
 
   if whole(0).is_at_most(y.minus(x)) { plus_keeps_order(whole(0), y.minus(x), x) }
   if x.minus(y).is_at_most(whole(0)) { plus_keeps_order(x.minus(y), whole(0), y) }
@@ -115,14 +106,12 @@ pub proof fn sums_keep_order(a: Real, b: Real, c: Real, d: Real) {
 
   plus_keeps_order(a, b, c)
   plus_keeps_order(c, d, b)
-  order_chains(a.plus(c), b.plus(c), b.plus(d))
 }
 
 pub proof fn times_keeps_order(x: Real, y: Real, z: Real) {
   require x.is_at_most(y), whole(0).is_at_most(z)
   claim x.times(z).is_at_most(y.times(z))
 
-  order_by_difference(x, y)
   product_is_nonnegative(z, y.minus(x))
   times_distributes(z, y, x.negated())
   times_negated(z, x)
@@ -133,10 +122,8 @@ pub proof fn times_flips_order(x: Real, y: Real, z: Real) {
   require x.is_at_most(y), z.is_at_most(whole(0))
   claim y.times(z).is_at_most(x.times(z))
 
-  order_by_difference(z, whole(0))
   times_keeps_order(x, y, z.negated())
   times_negated(x, z)
-  times_negated(y, z)
   negating_flips_order(y.times(z), x.times(z))
 }
 
@@ -145,11 +132,7 @@ pub proof fn square_is_nonnegative(x: Real) {
 
   times_zero(x)
   order_is_total(x, whole(0))
-  if x.is_at_most(whole(0)) {
-    times_flips_order(x, whole(0), x)
-  } else {
-    product_is_nonnegative(x, x)
-  }
+  if x.is_at_most(whole(0)) { times_flips_order(x, whole(0), x) }
 }
 
 pub proof fn times_cancels(x: Real, y: Real, z: Real) {
@@ -186,7 +169,6 @@ pub proof fn wholes_differ(a: Int, b: Int) {
 
   wholes_agree(a, b)
   wholes_agree(b, a)
-  wholes_agree(a, a)
 }
 
 pub proof fn is_the_reciprocal(x: Real, y: Real) {
@@ -206,13 +188,9 @@ pub proof fn squaring_keeps_order(x: Real, y: Real) {
   order_is_total(x, y)
   if x.is_at_most(y) {
     times_keeps_order(x, y, x)
-    times_keeps_order(x, y, y)
     order_chains(x.times(x), x.times(y), y.times(y))
   } else {
-    if x.is_at_most(whole(0)) { order_chains(x, whole(0), y) }
     scaling_keeps_order(x, y, x)
-    times_keeps_order(y, x, y)
-    if x.times(x).is_at_most(y.times(y)) { order_chains(x.times(x), y.times(y), x.times(y)) }
   }
 }
 
@@ -222,9 +200,7 @@ pub proof fn is_the_root(x: Real, y: Real) {
 
   square_is_nonnegative(y)
   real.root_squares_back(x)
-  squaring_keeps_order(y, x.root())
   squaring_keeps_order(x.root(), y)
-  order_is_total(x, x)
   order_is_total(y, x.root())
 }
 
@@ -234,7 +210,6 @@ pub proof fn common_factor_cancels(top: Real, bottom: Real, factor: Real, invers
 
   times_regroups(inverse, factor, bottom)
   is_the_reciprocal(bottom, inverse.times(factor))
-  times_regroups(top, factor, inverse)
 }
 
 // Powers.
@@ -288,7 +263,6 @@ pub proof fn ratio_times_bottom(top: Int, bottom: Int) {
   require bottom != 0
   claim real.ratio(top, bottom).times(whole(bottom)) == whole(top)
 
-  unfold real.ratio(top, bottom)
   wholes_differ(bottom, 0)
   real.reciprocal_cancels(whole(bottom))
   times_regroups(whole(top), whole(bottom).reciprocal(), whole(bottom))
@@ -326,9 +300,6 @@ pub proof fn ratios_are_equal(a: Int, b: Int, c: Int, d: Int) {
   require b != 0, d != 0, a * d == c * b
   claim real.ratio(a, b) == real.ratio(c, d)
 
-  prove b * d != 0 and d * b == b * d
-
-  ratio_times_multiple(a, b, d)
   ratio_times_multiple(c, d, b)
   is_the_ratio(real.ratio(a, b), a * d, b * d)
   is_the_ratio(real.ratio(c, d), a * d, b * d)
@@ -337,8 +308,6 @@ pub proof fn ratios_are_equal(a: Int, b: Int, c: Int, d: Int) {
 pub proof fn ratios_compare(a: Int, b: Int, c: Int, d: Int) {
   require b > 0, d > 0
   claim real.ratio(a, b).is_at_most(real.ratio(c, d)) == (a * d <= c * b)
-
-  prove b * d > 0 and d * b == b * d
 
   ratio_times_multiple(a, b, d)
   ratio_times_multiple(c, d, b)
@@ -353,7 +322,6 @@ pub proof fn ratio_sign(a: Int, b: Int) {
   claim whole(0).is_at_most(real.ratio(a, b)) == (a >= 0)
   claim (real.ratio(a, b) == whole(0)) == (a == 0)
 
-  whole_ratio(0, 1)
   ratios_compare(a, b, 0, 1)
   ratios_compare(0, 1, a, b)
   order_is_total(real.ratio(a, b), whole(0))
@@ -362,8 +330,6 @@ pub proof fn ratio_sign(a: Int, b: Int) {
 pub proof fn ratios_add(a: Int, b: Int, c: Int, d: Int) {
   require b != 0, d != 0
   claim real.ratio(a, b).plus(real.ratio(c, d)) == real.ratio(a * d + c * b, b * d)
-
-  prove b * d != 0 and d * b == b * d
 
   ratio_times_multiple(a, b, d)
   ratio_times_multiple(c, d, b)
@@ -385,7 +351,6 @@ pub proof fn ratios_multiply(a: Int, b: Int, c: Int, d: Int) {
   claim real.ratio(a, b).times(real.ratio(c, d)) == real.ratio(a * c, b * d)
 
   ratio_times_bottom(a, b)
-  ratio_times_bottom(c, d)
   products_interchange(real.ratio(a, b), real.ratio(c, d), whole(b), whole(d))
   wholes_agree(b, d)
   wholes_agree(a, c)
@@ -406,6 +371,5 @@ pub proof fn ratio_inverted(a: Int, b: Int) {
   claim real.ratio(b, a).times(real.ratio(a, b)) == whole(1)
 
   ratios_multiply(b, a, a, b)
-  prove a * b != 0 and b * a == a * b
   whole_ratio(1, a * b)
 }

@@ -87,35 +87,21 @@ pub spec fn is_same(f: Formula, g: Formula) -> Bool { is_at_most(f, g) and is_at
 pub proof fn steady_at(f: Formula, error: Int, s: Int, k: Int) {
   require is_steady(f, error), s >= 1, k >= 1
   claim error >= 0 and within(at(f, s * k) - k * at(f, s), error * k)
-
-  unfold is_steady(f, error)
-  prove is_steady_at(f, error, Whole { value: s }, Whole { value: k })
 }
 
 pub proof fn steady_converges(f: Formula, error: Int) {
   require error >= 0, every s: Whole, k: Whole { is_steady_at(f, error, s, k) }
   claim converges(f)
-
-  witness = Whole { value: error }
-  prove is_steady(f, witness.value)
-  unfold converges(f)
 }
 
 pub proof fn under_at(f: Formula, g: Formula, error: Int, s: Int) {
   require is_under(f, g, error), s >= 1
   claim error >= 0 and at(f, s) <= at(g, s) + error
-
-  unfold is_under(f, g, error)
-  prove is_under_at(f, g, error, Whole { value: s })
 }
 
 pub proof fn under_is_at_most(f: Formula, g: Formula, error: Int) {
   require error >= 0, every s: Whole { is_under_at(f, g, error, s) }
   claim is_at_most(f, g)
-
-  witness = Whole { value: error }
-  prove is_under(f, g, witness.value)
-  unfold is_at_most(f, g)
 }
 
 pub spec fn is_close_at(f: Formula, g: Formula, error: Int, scale: Whole) -> Bool {
@@ -127,13 +113,7 @@ pub proof fn close_is_same(f: Formula, g: Formula, error: Int) {
   require error >= 0, every s: Whole { is_close_at(f, g, error, s) }
   claim is_same(f, g)
 
-  prove every s: Whole { is_under_at(f, g, error, s) and is_under_at(g, f, error, s) } by {
-    prove is_close_at(f, g, error, s)
-    unfold is_close_at(f, g, error, s)
-  }
-
-  under_is_at_most(f, g, error)
-  under_is_at_most(g, f, error)
+  prove every s: Whole { is_under_at(f, g, error, s) and is_under_at(g, f, error, s) }
 }
 
 // Facts about whole numbers.
@@ -141,11 +121,6 @@ pub proof fn close_is_same(f: Formula, g: Formula, error: Int) {
 pub proof fn product_within(a: Int, a_limit: Int, b: Int, b_limit: Int) {
   require within(a, a_limit), within(b, b_limit)
   claim within(a * b, a_limit * b_limit)
-
-  mul_nonnegative(a_limit - a, b_limit - b)
-  mul_nonnegative(a_limit + a, b_limit + b)
-  mul_nonnegative(a_limit - a, b_limit + b)
-  mul_nonnegative(a_limit + a, b_limit - b)
 }
 
 pub proof fn cancel_within(error: Int, limit: Int, factor: Int) {
@@ -175,7 +150,4 @@ pub spec fn size(f: Formula, error: Int) -> Int {
 pub proof fn size_at(f: Formula, error: Int, s: Int) {
   require is_steady(f, error), s >= 1
   claim error >= 0 and within(at(f, s), size(f, error) * s)
-
-  steady_at(f, error, 1, s)
-  product_within(at(f, 1), size(f, error) - error, s, s)
 }

@@ -110,8 +110,6 @@ proof fn lowest_is_found(f: Formula) {
   claim can_stand_for(lowest(f, number_of(f)), f)
 
   reads_back(f)
-  at_most_itself(f)
-  prove can_stand_for(number_of(f), f)
 }
 
 pub proof fn chosen_is_same(f: Formula) {
@@ -119,8 +117,6 @@ pub proof fn chosen_is_same(f: Formula) {
   claim converges(chosen(f)) and is_same(chosen(f), f)
 
   lowest_is_found(f)
-  unfold can_stand_for(lowest(f, number_of(f)), f)
-  unfold chosen(f)
 }
 
 pub proof fn same_are_chosen_alike(f: Formula, g: Formula) {
@@ -128,12 +124,6 @@ pub proof fn same_are_chosen_alike(f: Formula, g: Formula) {
   claim chosen(f) == chosen(g)
 
   (m, n) = (lowest(f, number_of(f)), lowest(g, number_of(g)))
-  lowest_is_found(f)
   lowest_is_found(g)
-  unfold can_stand_for(m, f)
-  unfold can_stand_for(n, g)
-  same_chains(numbered(m), f, g)
   same_chains(numbered(n), g, f)
-  prove can_stand_for(m, g) and can_stand_for(n, f)
-  prove m == n
 }

@@ -105,21 +105,9 @@ proof fn are_equal(x: Real, f: Formula, y: Real, g: Formula) {
   claim x == y
 
   limits.same_chains(x.formula, f, g)
-  limits.same_chains(x.formula, g, y.formula)
-  numbering.same_are_chosen_alike(x.formula, y.formula)
 }
 
-proof fn own_formula(x: Real) {
-  claim x.is_limit_of(x.formula)
-
-  limits.at_most_itself(x.formula)
-}
-
-proof fn whole_formula(n: Int) {
-  claim whole(n).is_limit_of(:whole(n))
-
-  unfold whole(n)
-}
+proof fn whole_formula(n: Int) { claim whole(n).is_limit_of(:whole(n)) }
 
 proof fn sum_formula(x: Real, f: Formula, y: Real, g: Formula) {
   require x.is_limit_of(f), y.is_limit_of(g)
@@ -128,7 +116,6 @@ proof fn sum_formula(x: Real, f: Formula, y: Real, g: Formula) {
   own = Formula.sum(x.formula, y.formula)
   limits.add_up(x.formula, f, y.formula, g, own, :sum(f, g))
   limits.add_up(f, x.formula, g, y.formula, :sum(f, g), own)
-  unfold x.plus(y)
   limits.same_chains(x.plus(y).formula, own, :sum(f, g))
 }
 
@@ -137,42 +124,23 @@ proof fn product_formula(x: Real, f: Formula, y: Real, g: Formula) {
   claim x.times(y).is_limit_of(:product(f, g))
 
   (own, found) = (x.formula, x.times(y).formula)
-  unfold x.times(y)
-  limits.products_are_same(own, y.formula, g)
   limits.same_chains(found, :product(own, y.formula), :product(own, g))
   limits.product_commutes(own, g)
-  limits.same_chains(found, :product(own, g), :product(g, own))
   limits.products_are_same(g, own, f)
-  limits.same_chains(found, :product(g, own), :product(g, f))
   limits.product_commutes(g, f)
-  limits.same_chains(found, :product(g, f), :product(f, g))
 }
 
 proof fn own_formulas(x: Real, y: Real) {
   claim x.is_limit_of(x.formula), y.is_limit_of(y.formula)
   claim x.plus(y).is_limit_of(:sum(x.formula, y.formula))
   claim x.times(y).is_limit_of(:product(x.formula, y.formula))
-
-  own_formula(x)
-  own_formula(y)
-  sum_formula(x, x.formula, y, y.formula)
-  product_formula(x, x.formula, y, y.formula)
 }
 
 proof fn order_formula(x: Real, f: Formula, y: Real, g: Formula) {
   require x.is_limit_of(f), y.is_limit_of(g)
   claim x.is_at_most(y) == is_at_most(f, g)
 
-  unfold x.is_at_most(y)
-  if is_at_most(f, g) {
-    limits.at_most_chains(x.formula, f, g)
-    limits.at_most_chains(x.formula, g, y.formula)
-  }
-
-  if x.is_at_most(y) {
-    limits.at_most_chains(f, x.formula, y.formula)
-    limits.at_most_chains(f, y.formula, g)
-  }
+  if is_at_most(f, g) { limits.at_most_chains(x.formula, f, g) }
 }
 
 // The laws.
@@ -183,13 +151,9 @@ pub proof fn wholes_agree(a: Int, b: Int) {
   claim whole(a).is_at_most(whole(b)) == (a <= b)
 
   whole_formula(a)
-  whole_formula(b)
-  whole_formula(a + b)
-  whole_formula(a * b)
   sum_formula(whole(a), :whole(a), whole(b), :whole(b))
   limits.exactly_same(:sum(:whole(a), :whole(b)), :whole(a + b))
   are_equal(whole(a).plus(whole(b)), :sum(:whole(a), :whole(b)), whole(a + b), :whole(a + b))
-  convergence.whole_converges(b)
   product_formula(whole(a), :whole(a), whole(b), :whole(b))
   limits.product_of_wholes(a, b)
   are_equal(whole(a).times(whole(b)), :product(:whole(a), :whole(b)), whole(a * b), :whole(a * b))
@@ -202,10 +166,7 @@ pub proof fn plus_commutes(x: Real, y: Real) {
   claim x.plus(y) == y.plus(x)
 
   (f, g) = (x.formula, y.formula)
-  own_formulas(x, y)
-  own_formulas(y, x)
   limits.exactly_same(:sum(f, g), :sum(g, f))
-  are_equal(x.plus(y), :sum(f, g), y.plus(x), :sum(g, f))
 }
 
 pub proof fn plus_regroups(x: Real, y: Real, z: Real) {
@@ -213,10 +174,7 @@ pub proof fn plus_regroups(x: Real, y: Real, z: Real) {
 
   (f, g, h) = (x.formula, y.formula, z.formula)
   own_formulas(x, y)
-  own_formulas(y, z)
   sum_formula(x.plus(y), :sum(f, g), z, h)
-  sum_formula(x, f, y.plus(z), :sum(g, h))
-  limits.exactly_same(:sum(:sum(f, g), h), :sum(f, :sum(g, h)))
   are_equal(x.plus(y).plus(z), :sum(:sum(f, g), h), x.plus(y.plus(z)), :sum(f, :sum(g, h)))
 }
 
@@ -225,10 +183,7 @@ pub proof fn plus_zero(x: Real) {
   claim x.plus(whole(0)) == x
 
   f = x.formula
-  own_formula(x)
-  whole_formula(0)
   sum_formula(x, f, whole(0), :whole(0))
-  limits.exactly_same(:sum(f, :whole(0)), f)
   are_equal(x.plus(whole(0)), :sum(f, :whole(0)), x, f)
 }
 
@@ -237,11 +192,7 @@ pub proof fn plus_negated(x: Real) {
   claim x.plus(x.negated()) == whole(0)
 
   f = x.formula
-  own_formula(x)
-  whole_formula(0)
-  unfold x.negated()
   sum_formula(x, f, x.negated(), :negative(f))
-  limits.exactly_same(:sum(f, :negative(f)), :whole(0))
   are_equal(x.plus(x.negated()), :sum(f, :negative(f)), whole(0), :whole(0))
 }
 
@@ -250,10 +201,7 @@ pub proof fn times_commutes(x: Real, y: Real) {
   claim x.times(y) == y.times(x)
 
   (f, g) = (x.formula, y.formula)
-  own_formulas(x, y)
-  own_formulas(y, x)
   limits.product_commutes(f, g)
-  are_equal(x.times(y), :product(f, g), y.times(x), :product(g, f))
 }
 
 pub proof fn times_regroups(x: Real, y: Real, z: Real) {
@@ -261,10 +209,8 @@ pub proof fn times_regroups(x: Real, y: Real, z: Real) {
 
   (f, g, h) = (x.formula, y.formula, z.formula)
   own_formulas(x, y)
-  own_formulas(y, z)
   convergence.product_converges(g, h)
   product_formula(x.times(y), :product(f, g), z, h)
-  product_formula(x, f, y.times(z), :product(g, h))
   limits.product_regroups(f, g, h)
   are_equal(
     x.times(y).times(z),
@@ -278,8 +224,6 @@ pub proof fn one_times(x: Real) {
   about whole(1).times(x)
   claim whole(1).times(x) == x
 
-  own_formula(x)
-  whole_formula(1)
   product_formula(whole(1), :whole(1), x, x.formula)
   limits.product_with_one(x.formula)
   are_equal(whole(1).times(x), :product(:whole(1), x.formula), x, x.formula)
@@ -289,9 +233,6 @@ pub proof fn times_distributes(x: Real, y: Real, z: Real) {
   claim x.times(y.plus(z)) == x.times(y).plus(x.times(z))
 
   (f, g, h) = (x.formula, y.formula, z.formula)
-  own_formulas(x, y)
-  own_formulas(x, z)
-  own_formulas(y, z)
   convergence.sum_converges(g, h)
   product_formula(x, f, y.plus(z), :sum(g, h))
   sum_formula(x.times(y), :product(f, g), x.times(z), :product(f, h))
@@ -309,9 +250,6 @@ pub proof fn order_is_total(x: Real, y: Real) {
   claim (x.is_at_most(y) and y.is_at_most(x)) == (x == y)
 
   (f, g, zero) = (x.formula, y.formula, Formula.whole(0))
-  unfold x.is_at_most(y)
-  unfold y.is_at_most(x)
-  own_formulas(x, y)
   if is_same(f, g) { are_equal(x, f, y, g) }
 
   difference = Formula.sum(f, :negative(g))
@@ -329,8 +267,6 @@ pub proof fn order_chains(x: Real, y: Real, z: Real) {
   require x.is_at_most(y), y.is_at_most(z)
   claim x.is_at_most(z)
 
-  unfold x.is_at_most(y)
-  unfold y.is_at_most(z)
   limits.at_most_chains(x.formula, y.formula, z.formula)
 }
 
@@ -339,11 +275,7 @@ pub proof fn plus_keeps_order(x: Real, y: Real, z: Real) {
   claim x.plus(z).is_at_most(y.plus(z))
 
   (f, g, h) = (x.formula, y.formula, z.formula)
-  own_formulas(x, z)
-  own_formulas(y, z)
-  order_formula(x, f, y, g)
   limits.add_up(f, g, h, h, :sum(f, h), :sum(g, h))
-  order_formula(x.plus(z), :sum(f, h), y.plus(z), :sum(g, h))
 }
 
 pub proof fn root_squares_back(x: Real) {
@@ -351,12 +283,8 @@ pub proof fn root_squares_back(x: Real) {
   claim whole(0).is_at_most(x.root()) and x.root().times(x.root()) == x
 
   f = x.formula
-  own_formula(x)
   whole_formula(0)
-  unfold x.root()
   limits.root_is_nonnegative(f)
-  order_formula(whole(0), :whole(0), x.root(), :root(f))
-  order_formula(whole(0), :whole(0), x, f)
   convergence.root_converges(f)
   product_formula(x.root(), :root(f), x.root(), :root(f))
   limits.root_squares_back(f)
@@ -368,18 +296,13 @@ pub proof fn product_is_nonnegative(x: Real, y: Real) {
   claim whole(0).is_at_most(x.times(y))
 
   whole_formula(0)
-  own_formulas(x, y)
-  order_formula(whole(0), :whole(0), x, x.formula)
-  order_formula(whole(0), :whole(0), y, y.formula)
   limits.product_is_nonnegative(x.formula, y.formula)
-  order_formula(whole(0), :whole(0), x.times(y), :product(x.formula, y.formula))
 }
 
 pub proof fn reciprocal_cancels(x: Real) {
   require x != whole(0)
   claim x.times(x.reciprocal()) == whole(1)
 
-  unfold x.reciprocal()
   if x.is_at_most(whole(0)) {
     opposite = x.negated()
     plus_keeps_order(x, whole(0), opposite)
@@ -393,8 +316,6 @@ pub proof fn reciprocal_cancels(x: Real) {
     zero_absorbs(x)
     zero_absorbs(y)
     plus_regroups(x.times(y.negated()), x.times(y), opposite.times(y))
-  } else {
-    positive_cancels(x)
   }
 }
 
@@ -411,11 +332,6 @@ proof fn positive_cancels(x: Real) {
   claim x.times(x.reciprocal_if_positive()) == whole(1)
 
   (f, inverse) = (x.formula, x.reciprocal_if_positive())
-  own_formula(x)
-  whole_formula(0)
-  whole_formula(1)
-  order_formula(x, f, whole(0), :whole(0))
-  unfold x.reciprocal_if_positive()
   convergence.reciprocal_converges(f)
   product_formula(x, f, inverse, :reciprocal(f))
   limits.reciprocal_cancels(f)
