@@ -39,3 +39,11 @@ test "an answer that wasn't reduced is placed only where bounds show that it goe
 
   expect rank(given, forever) == Ranking { groups: [[3], [2], [1]], unplaced: [0] }
 }
+
+test "an answer that may have no value isn't placed, even if it comes first" {
+  no_value = answer_for("√2/0", is_reduced: false)
+  expect rank([no_value], forever) == Ranking { groups: [], unplaced: [0] }
+
+  given = [no_value, answer_for("√3", is_reduced: false), answer_for("√2", is_reduced: false)]
+  expect rank(given, forever) == Ranking { groups: [[2], [1]], unplaced: [0] }
+}

@@ -29,6 +29,7 @@ expect 3 "undecided: $tiny ? 1/$huge" compare --time-limit 200ms "$tiny" "1/$hug
 expect 3 undecided compare -q --time-limit 200ms "$tiny" 0
 expect 0 "less: $tiny < 1" compare --time-limit 500ms "$tiny" 1
 expect 3 "? $tiny" order -q --time-limit 500ms "$tiny" 1 0
+expect 3 "? $tiny/0" order -q --time-limit 200ms "$tiny/0"
 expect 0 '< 2√500' order -q $(seq -f '2√%g' 500 -1 1) $(seq -f '√%g' 1 1999)
 
 # Running out of memory is as quiet as running out of time, and the next attempt has its own share.
