@@ -7,8 +7,14 @@ import ./reals/real { Real }
 import ./roots
 import ./working { Step, Working }
 
-// `reduction` is none if it took too long.
-pub data Answer { written: Text, expression: Expression, reduction: Reduction? }
+// `reduction` is none until it's been reduced, which may take too long. Until then, it isn't known
+// to have a value.
+pub type Answer {
+  pub readonly written: Text,
+  pub readonly expression: Expression,
+  pub readonly reduction: Reduction?,
+}
+  claim @reduction is none or @expression.has_value()
 
 pub spec fn Answer.real(self) -> Real { @expression.real() }
 
@@ -19,23 +25,23 @@ pub type Refusal = unreadable(Text) | no_value(Text)
 
 // Reads every text before it works on any, so that a typing mistake is reported at once.
 pub fn read_all(texts: [Text], shows_working: Bool, time_limit: Duration) -> List<Answer> {
-  expressions = texts.map(text => read(text))
-  var answers = List<Answer>()
-  for at, parsed in expressions {
-    written = texts[at].words().list().join(" ")
-    reduction = effort.attempt(time_limit, () => reduce(parsed, shows_working)) catch e {
-      fail Refusal.no_value("{written} has no value: {e}")
-    }
-
-    answers.push(Answer { written, expression: parsed, reduction })
-  }
+  var answers = texts.map(text => read(text))
+  for edit answer in answers { answer.try_to_reduce(shows_working, time_limit) }
 
   answers
 }
 
-fn read(text: Str) -> Expression {
-  expression.parse(text) catch e {
+pub fn read(text: Str) -> Answer {
+  parsed = expression.parse(text) catch e {
     fail Refusal.unreadable("can't read \"{text}\" at column {e.column}: {e.message}")
+  }
+
+  Answer { written: text.words().list().join(" "), expression: parsed, reduction: none }
+}
+
+pub fn Answer.try_to_reduce(edit self, shows_working: Bool, time_limit: Duration) {
+  @reduction = effort.attempt(time_limit, () => reduce(@expression, shows_working)) catch e {
+    fail Refusal.no_value("{@written} has no value: {e}")
   }
 }
 

@@ -53,13 +53,9 @@ test "the relation agrees with floating point where that's enough" (a: Sample, b
   expect relation_of(form.text(a.number()), form.text(b.number())) == expected
 }
 
-fn unreduced(text: Str) -> Answer {
-  Answer { written: text, expression: expression.parse(text), reduction: none }
-}
-
 test "an answer that wasn't reduced is only called unequal if bounds show that it is" {
-  answer = unreduced("√(5 + 2√6)")
-  expect compare(answer, unreduced("√2 + √3"), forever) == :undecided
+  answer = answers.read("√(5 + 2√6)")
+  expect compare(answer, answers.read("√2 + √3"), forever) == :undecided
   expect compare(answer, answer, forever) == :undecided
-  expect compare(answer, unreduced("√10"), forever).relation() == :less
+  expect compare(answer, answers.read("√10"), forever).relation() == :less
 }

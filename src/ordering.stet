@@ -12,10 +12,11 @@ pub spec fn Ranking.times_listed(self, at: Size) -> Int {
   @groups.sum(group => group.count_of(at)) + @unplaced.count_of(at)
 }
 
-// A group's answers are all equal.
+// A group's answers all have a value, and it's the same one.
 pub spec fn is_group(group: [Size], given: [Answer]) -> Bool {
   group.size > 0
     and (every at in group { at < given.size })
+    and (every at in group { given[at].expression.has_value() })
     and every at in group { given[at].real() == given[group[0]].real() }
 }
 

@@ -1,9 +1,10 @@
-import ./expression
-
 fn answer_for(text: Str, is_reduced: Bool = true) -> Answer {
-  parsed = expression.parse(text)
-  reduction = if is_reduced { some(answers.reduce(parsed, shows_working: false)) } else { none }
-  Answer { written: text, expression: parsed, reduction }
+  var answer = answers.read(text)
+  if is_reduced {
+    answer.try_to_reduce(shows_working: false, time_limit: forever)
+  }
+
+  answer
 }
 
 type Square = Int where 0 <= it <= 8
