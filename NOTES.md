@@ -34,6 +34,8 @@
   that's less. Neither limit writes anything to standard error.
 - Bounds on an expression that wasn't reduced go to 4,096 binary places, and no further.
 - `order` keeps equal answers in the order given, and lists one that it can't place last, after a `?`.
-- If any expression can't be read or has no value, nothing is printed but that message.
+  That includes one that wasn't reduced and that bounds can't show to have a value, even by itself.
+- If any expression can't be read or is found to have no value, nothing is printed but that message.
+  One that runs out of time or memory before that's found is left intact.
 - Up to 499 brackets and root signs can be open at once, and an exponent has to fit in 64 bits.
   `2^3^2` is refused.

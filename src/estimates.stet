@@ -26,6 +26,13 @@ pub fn gap_between(first: Expression, second: Expression) -> Gap? {
   none
 }
 
+// Returning false says nothing about whether it has one.
+pub fn shows_value(expression: Expression) -> Bool {
+  claim if result { expression.has_value() }
+
+  precisions_in_bits.any(bits => bounds_of(expression, bounds.scale_for(bits)) is not none)
+}
+
 // Returns none unless the bounds show that the expression has a value.
 fn bounds_of(expression: Expression, scale: Scale) -> Bounds? {
   claim if result is some(found) {

@@ -1,10 +1,13 @@
 // Puts answers in order of size.
 import ./answers { Answer }
 import ./comparing
+import ./effort
+import ./estimates
 import ./reals/algebra
 
 // Both hold positions in the list of answers. Each group's answers are equal, and are less than the
-// next group's. `unplaced` has those with a comparison that was undecided.
+// next group's. `unplaced` has those with a comparison that was undecided, or that may have no
+// value.
 pub data Ranking { groups: List<List<Size>>, unplaced: List<Size> }
 
 // How many times the answer at this position is listed.
@@ -35,7 +38,9 @@ pub fn rank(given: [Answer], time_limit: Duration) -> Ranking {
   }
 
   claim ascend(result.groups, given)
-  claim result.unplaced.is_empty() or comparing.relation returned :undecided
+  claim result.unplaced.is_empty()
+    or comparing.relation returned :undecided
+    or is_known_to_have_value returned false
 
   var ranking = Ranking { groups: [], unplaced: [] }
 
@@ -70,6 +75,11 @@ fn Ranking.place(edit self, at: Size, given: [Answer], time_limit: Duration) {
   claim ascend(@groups, given)
   claim every other: Size {
     @times_listed(other) == (old self).times_listed(other) + if other == at { 1 } else { 0 }
+  }
+
+  // A comparison that's decided shows that both have a value, but the first answer meets none.
+  if @groups.is_empty() and not is_known_to_have_value(given[at], time_limit) {
+    return @unplaced.push(at)
   }
 
   var low = 0, high = @groups.size
@@ -114,4 +124,11 @@ fn Ranking.place(edit self, at: Size, given: [Answer], time_limit: Duration) {
   }
 
   @groups.insert(low, [at])
+}
+
+fn is_known_to_have_value(answer: Answer, time_limit: Duration) -> Bool {
+  claim if result { answer.expression.has_value() } else { answer.reduction is none }
+
+  if answer.reduction is not none { return true }
+  effort.attempt(time_limit, () => estimates.shows_value(answer.expression)) else false
 }

@@ -77,7 +77,9 @@ pub fn ordered(given: [Answer], ranking: Ranking, is_quiet: Bool) -> Report {
 
   for at in ranking.unplaced { lines.push("? {given[at].written}") }
   if not ranking.unplaced.is_empty() and not is_quiet {
-    lines.push("undecided: each line with a ? couldn't be placed, and may equal another")
+    lines.push(
+      "undecided: each line with a ? couldn't be placed, and may equal another or have no value"
+    )
   }
 
   Report { lines, is_settled: ranking.unplaced.is_empty() }
