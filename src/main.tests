@@ -81,3 +81,14 @@ test "order lists each size once, with its standard form" with scenarios {
     expect run_command("order").exit_code == 2
   })
 }
+
+test "order says which standard form may still have a square factor" with scenarios {
+  with_tool(() => {
+    expect run_command("order √1000039000207000297 1000003√1000033 10^10") == printed([
+      "  √1000039000207000297 = 1000003√1000033",
+      "  note: a number under a root is too large to factor, and may still have a square factor",
+      "< 10^10 = 10000000000",
+    ])
+    expect run_command("order -q √1000039000207000297") == printed(["  √1000039000207000297"])
+  })
+}
