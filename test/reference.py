@@ -6,6 +6,7 @@ search longer.
 """
 import decimal
 import functools
+import itertools
 import os
 import random
 import re
@@ -161,6 +162,17 @@ def check_order(expressions):
     chain = " ".join(lines).strip()
     check_chain(chain)
     assert sorted(re.split(" [<=] ", chain)) == sorted(expressions), chain
+
+    # Without -q, each size also has the form that simplify gives it, and any note on that form.
+    expected = []
+    for line in lines:
+        names = line[2:].split(" = ")
+        *working, last = run("simplify", names[0]).splitlines()
+        expected.append(line if last.removeprefix("= ") in names else f"{line} {last}")
+        expected += [step for step in working if step.startswith("  note: ")]
+
+    for shown, wanted in itertools.zip_longest(run("order", *expressions).splitlines(), expected):
+        assert shown == wanted, (shown, wanted)
 
 
 def check_random_expressions(rounds, number):
