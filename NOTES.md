@@ -22,7 +22,7 @@
 
 ## Other rules
 - Prime factors are looked for up to 1,000,000. So a square factor can only be missed where what's
-  left of a number is above 10¹⁸. The working then has a note, which `-q` and `order` leave out.
+  left of a number is above 10¹⁸. The form then comes with a note, which `-q` leaves out.
 - In a standard form, a nested root's multiplier goes under the root unless it's a fraction, so
   (1 + √2)√(2 + √2) is √(10 + 7√2).
 - Terms go by depth, and plain roots by size, except that the first positive term goes in front.

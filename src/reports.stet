@@ -71,8 +71,12 @@ pub fn ordered(given: [Answer], ranking: Ranking, is_quiet: Bool) -> Report {
   var lines = List<Text>()
   for group in ranking.groups {
     var names = group.map(at => given[at].written)
-    if not is_quiet { names.push_unique(best_form(given[group[0]])) }
+    first = given[group[0]]
+    if not is_quiet { names.push_unique(best_form(first)) }
     lines.push("{if lines.is_empty() { " " } else { "<" }} {names.join(" = ")}")
+    if not is_quiet and first.reduction is some(reduction) and reduction.form.may_hide_square {
+      lines.push(hidden_square_note)
+    }
   }
 
   for at in ranking.unplaced { lines.push("? {given[at].written}") }
