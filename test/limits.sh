@@ -64,6 +64,8 @@ expect_lost() {
 expect_lost simplify √8 > /dev/full
 expect_lost compare √8 3 > /dev/full
 expect_lost order -q --time-limit 200ms "$tiny" 0 > /dev/full
+expect_lost --help > /dev/full
+expect_lost compare -h > /dev/full
 
 # A reader that leaves early ends it quietly, as it does other commands. No pipe holds this much.
 { "$PROGRAM" simplify -q 10^3000000 2> err || echo $? > code; } | head -c 1 > /dev/null
