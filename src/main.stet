@@ -55,15 +55,7 @@ fn complain(exit_code: u8, message: Str) -> u8 {
   io.report(exit_code, "surd: {system.unquoted_line(message)}")
 }
 
-fn main() -> u8 {
-  options = cli.read<Options>("surd") catch e { return cli.report(e) }
-  report = run(options) catch e {
-    return match e {
-      :unreadable(message) => complain(exit_unreadable, message)
-      :no_value(message) => complain(exit_no_value, message)
-    }
-  }
-
+fn print_report(report: Report) -> u8 {
   io.with_stdout(print => {
     for line in report.lines { print("{line}\n") }
   }) catch e {
@@ -71,4 +63,21 @@ fn main() -> u8 {
   }
 
   if report.is_settled { 0 } else { exit_unsettled }
+}
+
+fn main() -> u8 {
+  // The library would print the help itself, but has its own exit code for lost output.
+  options = cli.read<Options>("surd", prints_help: false) catch e {
+    if e.reason is not :help { return cli.report(e) }
+    return print_report(Report { lines: e.help.map(line => "{line}"), is_settled: true })
+  }
+
+  report = run(options) catch e {
+    return match e {
+      :unreadable(message) => complain(exit_unreadable, message)
+      :no_value(message) => complain(exit_no_value, message)
+    }
+  }
+
+  print_report(report)
 }

@@ -92,3 +92,15 @@ test "order says which standard form may still have a square factor" with scenar
     expect run_command("order -q √1000039000207000297") == printed(["  √1000039000207000297"])
   })
 }
+
+test "help is printed for the command that was named" with scenarios {
+  with_tool(() => {
+    expect run_command("order --help") == printed([
+      "usage: surd order [options] EXPRESSIONS...",
+      "list them from least to greatest",
+      "  -q, --quiet        print the result without the working",
+      "  --time-limit TIME  how long to try to reduce or compare, each time (10s by default)",
+      "  -h, --help",
+    ])
+  })
+}
