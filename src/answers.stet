@@ -40,6 +40,9 @@ pub fn read(text: Str) -> Answer {
 }
 
 pub fn Answer.try_to_reduce(edit self, shows_working: Bool, time_limit: Duration) {
+  claim @expression == old @expression
+  claim if fails { not @expression.has_value() }
+
   @reduction = effort.attempt(time_limit, () => reduce(@expression, shows_working)) catch e {
     fail Refusal.no_value("{@written} has no value: {e}")
   }

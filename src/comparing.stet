@@ -75,6 +75,7 @@ pub fn compare(first: Answer, second: Answer, time_limit: Duration) -> Verdict {
   claim result.holds(first.real(), second.real())
   claim result.relation().holds(first.real(), second.real())
   claim result is :undecided or first.expression.has_value() and second.expression.has_value()
+  claim if result is :undecided { by_algebra returned none }
 
   by_algebra(first, second, time_limit) else by_bounds(first, second, time_limit) else :undecided
 }
@@ -83,6 +84,7 @@ pub fn compare(first: Answer, second: Answer, time_limit: Duration) -> Verdict {
 pub fn relation(first: Answer, second: Answer, time_limit: Duration) -> Relation {
   claim result.holds(first.real(), second.real())
   claim result is :undecided or first.expression.has_value() and second.expression.has_value()
+  claim if result is :undecided { by_algebra returned none }
 
   // Only a gap can place an answer that wasn't reduced, and a gap never shows equality.
   claim if first.reduction is none or second.reduction is none { result is not :equal }
@@ -100,6 +102,9 @@ fn by_bounds(first: Answer, second: Answer, time_limit: Duration) -> Verdict? {
 }
 
 fn by_algebra(first: Answer, second: Answer, time_limit: Duration) -> Verdict? {
+  claim result is not some(:undecided)
+  claim first.reduction is none or second.reduction is none or effort.attempt called
+
   if first.reduction is none or second.reduction is none { return none }
   effort.attempt(time_limit, () => compare_values(first.expression, second.expression))
 }

@@ -77,6 +77,11 @@ fn Ranking.place(edit self, at: Size, given: [Answer], time_limit: Duration) {
     @times_listed(other) == (old self).times_listed(other) + if other == at { 1 } else { 0 }
   }
 
+  // An answer is only left out on its own account, and never because an earlier one was.
+  claim @unplaced == old @unplaced
+    or comparing.relation(first: given[at]) returned :undecided
+    or is_known_to_have_value(answer: given[at]) returned false
+
   // A comparison that's decided shows that both have a value, but the first answer meets none.
   if @groups.is_empty() and not is_known_to_have_value(given[at], time_limit) {
     return @unplaced.push(at)

@@ -58,8 +58,9 @@ pub fn split(number: Integer) -> Split {
   claim result.value() == number.value()
   claim result.is_done_below(largest_tried + 1)
 
-  // No square of a number up to `largest_tried` is left under the root.
-  claim every root in 2..=largest_tried {
+  // No square of a number up to a million is left under the root. That's README.md's promise, so
+  // it's written out, and doesn't follow `largest_tried` down.
+  claim every root in 2..=1_000_000 {
     not divides(root * root, product(result.primes) * result.rest.value())
   } by {
     leaves_no_square(result, root)
