@@ -6,8 +6,17 @@
   each value, and only when the two ranges don't overlap.
 - **What is "a simple form" of a root inside a root?** We take it to be one with fewer levels of
   square roots. Other kinds of root aren't used, so √(4 + 3√2) stays, and isn't written as ∜2 + ∜8.
+  It follows that √√2 + √√8 becomes √(4 + 3√2). Should a sum of fourth roots count as simpler?
 - **When can't the command reduce an expression?** When a root has no simple form, which doesn't
   stop a comparison, or when the work takes too long, which may leave a comparison undecided.
+  The work more than doubles with each unrelated nested root, so a sum of twelve such as √(1 + √2) +
+  √(1 + √3) + √(1 + √5) is left intact after 10 seconds. Are longer answers than that expected?
+- **Does every square factor have to come out?** We take it that a search up to 1,000,000 is enough.
+  So √(1000003² × 1000033) keeps its square factor, with a note, or under `-q` with no note and exit
+  code 0. Comparisons are still exact. A cleverer search would move the limit, and not remove it.
+- **Should more be refused as readable in two ways?** `2³√8` is read as 2³ × √8 and not as a cube
+  root, `2 (1/2)` as a product and not as two and a half, and `2^1/2` as half of 2¹. Refusing them
+  would also refuse those who meant just that.
 
 ## Rules that must always hold
 1. A standard form, and each line of its working, has exactly the value of what I typed.
@@ -32,6 +41,8 @@
 - The time limit is for each attempt: reducing an expression, comparing two by algebra, or bounding
   them. An attempt also gives up at 2 GiB of memory, or a quarter of what the process may use if
   that's less. Neither limit writes anything to standard error.
+- Wording the working counts as part of reducing, so `-q` can settle what runs out of time without
+  it. Printing has no limit, and takes seconds for a gap's fraction with millions of digits.
 - Bounds on an expression that wasn't reduced go to 4,096 binary places, and no further.
 - `order` keeps equal answers in the order given, and lists one that it can't place last, after a `?`.
   That includes one that wasn't reduced and that bounds can't show to have a value, even by itself.
