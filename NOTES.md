@@ -1,22 +1,10 @@
 # Notes
 
 ## Open questions about the spec
-- **Do exact bounds count as "a rounded decimal"?** We take it that they don't. Equality is only
-  ever found by algebra. Order may be found from fractions that are known to lie below and above
-  each value, and only when the two ranges don't overlap.
-- **What is "a simple form" of a root inside a root?** We take it to be one with fewer levels of
-  square roots. Other kinds of root aren't used, so √(4 + 3√2) stays, and isn't written as ∜2 + ∜8.
-  It follows that √√2 + √√8 becomes √(4 + 3√2). Should a sum of fourth roots count as simpler?
-- **When can't the command reduce an expression?** When a root has no simple form, which doesn't
-  stop a comparison, or when the work takes too long, which may leave a comparison undecided.
-  The work more than doubles with each unrelated nested root, so a sum of twelve such as √(1 + √2) +
-  √(1 + √3) + √(1 + √5) is left intact after 10 seconds. Are longer answers than that expected?
-- **Does every square factor have to come out?** We take it that a search up to 1,000,000 is enough.
-  So √(1000003² × 1000033) keeps its square factor, with a note, or under `-q` with no note and exit
-  code 0. Comparisons are still exact. A cleverer search would move the limit, and not remove it.
-- **Should more be refused as readable in two ways?** `2³√8` is read as 2³ × √8 and not as a cube
-  root, `2 (1/2)` as a product and not as two and a half, and `2^1/2` as half of 2¹. Refusing them
-  would also refuse those who meant just that.
+- **Should `mark` object to a multiplier of 0 or 1?** `1√2` for √2 and `0√2` for 0 are plain `right`,
+  since each is one number times one root and none of the seven reasons names them.
+- **Are the brackets in `3(√2/2)` spare?** We take it that they aren't, since they change what's
+  multiplied. So that has `arithmetic left`, as `√2/2 * 3` does, while `3√2/2` is plain `right`.
 
 ## Rules that must always hold
 1. A standard form, and each line of its working, has exactly the value of what I typed.
@@ -28,10 +16,24 @@
 6. A standard form has no root in its denominator, and no root that could be unnested.
 7. An expression that divides by zero or takes the root of a negative number gets no value, however
    well that is hidden.
+8. An answer or a step is marked right only if it exactly equals the key, and wrong only if it
+   doesn't.
+9. Nothing in one student's line stops the marking or changes another's verdict, apart from
+   `same as`.
+10. Given time, the key's standard form is always marked plain `right`.
 
 ## Other rules
+- Exact bounds aren't "a rounded decimal". Order may be found from fractions that are known to lie
+  below and above each value, when the two ranges don't overlap. Equality is only found by algebra.
+- A "simple form" of a root inside a root is one with fewer levels of square roots. No other kind of
+  root is used, so √(4 + 3√2) stays, and √√2 + √√8 becomes it.
+- A root with no simple form doesn't stop a comparison, but work that takes too long may leave one
+  undecided. The work more than doubles with each unrelated nested root, so a sum of twelve such as
+  √(1 + √2) + √(1 + √3) + √(1 + √5) is left intact after 10 seconds.
 - Prime factors are looked for up to 1,000,000. So a square factor can only be missed where what's
-  left of a number is above 10¹⁸. The form then comes with a note, which `-q` leaves out.
+  left of a number is above 10¹⁸, as in √(1000003² × 1000033). The form then comes with a note,
+  which `-q` leaves out, and the exit code is 0.
+- `2³√8`, `2 (1/2)` and `2^1/2` aren't refused as readable in two ways.
 - In a standard form, a nested root's multiplier goes under the root unless it's a fraction, so
   (1 + √2)√(2 + √2) is √(10 + 7√2).
 - Terms go by depth, and plain roots by size, except that the first positive term goes in front.
@@ -46,7 +48,25 @@
 - Bounds on an expression that wasn't reduced go to 4,096 binary places, and no further.
 - `order` keeps equal answers in the order given, and lists one that it can't place last, after a `?`.
   That includes one that wasn't reduced and that bounds can't show to have a value, even by itself.
-- If any expression can't be read or is found to have no value, nothing is printed but that message.
-  One that runs out of time or memory before that's found is left intact.
+- If an expression on the command line can't be read or is found to have no value, nothing is
+  printed but that message. One that runs out of time or memory before that's found is left intact.
 - Up to 499 brackets and root signs can be open at once, and an exponent has to fit in 64 bits.
   `2^3^2` is refused.
+
+### Marking
+- The key is read and reduced before the file is opened. If it can't be reduced in time, bounds can
+  still show that an answer is wrong, but none is right.
+- Names, answers and steps are trimmed of any Unicode space. Steps are numbered once the empty ones
+  have been dropped.
+- A control character in a name, other than a tab, is printed as �, so that it can't rub out another
+  student's verdict on a terminal.
+- Reading a step is an attempt with its own limits, and so is looking for a REASON. An answer that
+  equals the key is `undecided` if that search runs out.
+- A step that overflows the stack, or meets a fault of the program, is undecided too. The fault is
+  logged to standard error, and the marking goes on.
+- An answer that wasn't reduced is never `same as` another, and no other is the same as it.
+- Products and divisions group from the left, so `1/2 * √3` is a fraction times a root. A fraction
+  there is one whole number over another, and `2.0` is a decimal and not a whole number.
+- "A root of 0, of 1" goes by what's written, so the REASON for √(3 - 2) is `root unnests`.
+- A step that's written just as the key's standard form is read however deeply it's nested. That
+  form can have twice as many brackets and root signs open as the key does.
