@@ -20,8 +20,8 @@ pub spec fn Answer.real(self) -> Real { @expression.real() }
 
 pub data Reduction { form: Form, steps: List<Step> }
 
-// Each holds a message for the user.
-pub type Refusal = unreadable(Text) | no_value(Text)
+// The message is the reason, after a few words that name the expression.
+pub type Refusal = unreadable(message: Text, reason: Text) | no_value(message: Text, reason: Text)
 
 // Reads every text before it works on any, so that a typing mistake is reported at once.
 pub fn read_all(texts: [Text], shows_working: Bool, time_limit: Duration) -> List<Answer> {
@@ -33,7 +33,7 @@ pub fn read_all(texts: [Text], shows_working: Bool, time_limit: Duration) -> Lis
 
 pub fn read(text: Str) -> Answer {
   parsed = expression.parse(text) catch e {
-    fail Refusal.unreadable("can't read \"{text}\" at column {e.column}: {e.message}")
+    fail Refusal.unreadable("can't read \"{text}\" at column {e.column}: {e.message}", e.message)
   }
 
   Answer { written: text.words().list().join(" "), expression: parsed, reduction: none }
@@ -44,7 +44,7 @@ pub fn Answer.try_to_reduce(edit self, shows_working: Bool, time_limit: Duration
   claim if fails { not @expression.has_value() }
 
   @reduction = effort.attempt(time_limit, () => reduce(@expression, shows_working)) catch e {
-    fail Refusal.no_value("{@written} has no value: {e}")
+    fail Refusal.no_value("{@written} has no value: {e}", "{e}")
   }
 }
 

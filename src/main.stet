@@ -3,6 +3,7 @@ import cli
 import io
 import system
 import ./answers
+import ./class
 import ./comparing
 import ./ordering
 import ./reports { Report }
@@ -20,6 +21,7 @@ type Command =
   | simplify(expression: cli.AnyText)                 // print the standard form
   | compare(first: cli.AnyText, second: cli.AnyText)  // say whether two are equal, or which is less
   | order(expressions: Expressions)                   // list them from least to greatest
+  | mark(key: cli.AnyText, file: cli.FileOrDash)      // mark each line NAME: ANSWER against the key
 
 type Expressions = List<cli.AnyText> where it.size > 0
 
@@ -48,7 +50,18 @@ fn run(options: Options) -> Report {
       given = answers.read_all(texts, shows_working: false, time_limit: time_limit)
       reports.ordered(given, ordering.rank(given, time_limit), quiet)
     }
+    :mark(key, file) => {
+      given = answers.read_all([key.text()], shows_working: false, time_limit: time_limit)
+      reports.marked(class.mark(read_lines(file), given[0], time_limit), quiet)
+    }
   }
+}
+
+// Each line comes without its LF or CR LF, and the first without a byte-order mark.
+fn read_lines(file: cli.FileOrDash) -> List<List<u8>> {
+  var lines = List<List<u8>>()
+  io.reader_or_stdin(file.path()).each_line(line => lines.push(line))
+  lines
 }
 
 fn complain(exit_code: u8, message: Str) -> u8 {
@@ -74,8 +87,9 @@ fn main() -> u8 {
 
   report = run(options) catch e {
     return match e {
-      :unreadable(message) => complain(exit_unreadable, message)
-      :no_value(message) => complain(exit_no_value, message)
+      answers.Refusal(:unreadable(message, _)) => complain(exit_unreadable, message)
+      answers.Refusal(:no_value(message, _)) => complain(exit_no_value, message)
+      io.Error(error) => complain(exit_unreadable, "can't read {error}")
     }
   }
 

@@ -1,5 +1,5 @@
 // These tests run the real main on a simulated machine.
-import server/scenarios { CommandResult, run_command }
+import server/scenarios { CommandResult, run_command, write_file }
 
 fn with_tool(scene: fn()) { scenarios.run(main, autostart: false, scene) }
 
@@ -102,5 +102,83 @@ test "help is printed for the command that was named" with scenarios {
       "  --time-limit TIME  how long to try to reduce or compare, each time (10s by default)",
       "  -h, --help",
     ])
+  })
+}
+
+test "mark gives each student a verdict, and counts them" with scenarios {
+  with_tool(() => {
+    write_file(
+      "class.txt",
+      """
+        Ann: 5√2
+        Ed: 7.0710678118654752440084436210485
+        Flo: 7√2
+        Ida: -5√2
+        Jo:
+        Kit: 10/(√2 - √2)
+        """,
+    )
+    expect run_command("mark '6/√2 + √8' class.txt") == printed([
+      "Ann: right",
+      "Ed: wrong, too large",
+      "Flo: wrong, too large",
+      "Ida: wrong, too small",
+      "Jo: blank",
+      "Kit: no value: it divides by zero",
+      "right 1, not simplified 0, wrong 4, blank 1, check by hand 0",
+    ])
+    expect run_command("mark -q -√2 -", input: "Ann: -√2\nBo: √2\nCy: x\n")
+      == printed(["right 1, not simplified 0, wrong 1, blank 0, check by hand 1"], 3)
+    expect run_command("mark 1 -")
+      == printed(["right 0, not simplified 0, wrong 0, blank 0, check by hand 0"])
+  })
+}
+
+test "mark reads an untidy file, and goes on past what it can't read" with scenarios {
+  with_tool(() => {
+    lines = [
+      "\u{feff}  Ann Lee :  √3/6 ",
+      "",
+      "Question 4",
+      "Bo: 1/2√3",
+      ": √3/6",
+      "Cy: √3:6",
+      "Zoë: √(1 - √2)",
+    ]
+
+    write_file("class.txt", lines.join("\r\n"))
+    expect run_command("mark √3/6 class.txt") == printed(
+      [
+        "Ann Lee: right",
+        "line 3: unreadable",
+        "Bo: unreadable: use brackets to show whether this is in the denominator",
+        "line 5: unreadable",
+        "Cy: unreadable: expected +, -, * or /",
+        "Zoë: no value: it takes the square root of 1 - √2, which is negative",
+        "right 1, not simplified 0, wrong 1, blank 0, check by hand 4",
+      ],
+      3,
+    )
+    input = concat([" \t\u{a0}\nZo", [0xeb], ": 1\nAl\u{a0}:\u{a0}1\n"])
+    expect run_command("mark 1 -", input: input) == printed(
+      [
+        "line 2: unreadable",
+        "Al: right",
+        "right 1, not simplified 0, wrong 0, blank 0, check by hand 1",
+      ],
+      3,
+    )
+  })
+}
+
+test "mark prints only a message if the key or the file is no good" with scenarios {
+  with_tool(() => {
+    write_file("class.txt", "Ann: 1\n")
+    expect run_command("mark '1/(√8 - 2√2)' class.txt")
+      == refused(1, "1/(√8 - 2√2) has no value: it divides by zero")
+    expect run_command("mark x class.txt")
+      == refused(2, `can't read "x" at column 1: expected a number, a bracket, √ or sqrt`)
+    expect run_command("mark 1 other.txt")
+      == refused(2, `can't read "other.txt": no such file or folder`)
   })
 }

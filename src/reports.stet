@@ -1,6 +1,8 @@
 // Words what each command prints.
 import ./answers { Answer }
+import ./class { Entry }
 import ./comparing { Verdict }
+import ./marking
 import ./ordering { Ranking }
 
 pub data Report { lines: List<Text>, is_settled: Bool }
@@ -87,4 +89,49 @@ pub fn ordered(given: [Answer], ranking: Ranking, is_quiet: Bool) -> Report {
   }
 
   Report { lines, is_settled: ranking.unplaced.is_empty() }
+}
+
+// The counts in the last line of the marks.
+table Tally      | label: Str {
+  right          | "right"
+  not_simplified | "not simplified"
+  wrong          | "wrong"
+  blank          | "blank"
+  check_by_hand  | "check by hand"
+}
+
+fn tally_of(entry: Entry) -> Tally {
+  :student(_, verdict) = entry else return :check_by_hand
+  match verdict {
+    :right => :right
+    :wrong(_) | :no_value(_) => :wrong
+    :blank => :blank
+    :unreadable(_) | :undecided => :check_by_hand
+  }
+}
+
+pub fn marked(entries: [Entry], is_quiet: Bool) -> Report {
+  var lines: List<Text> = if is_quiet { [] } else { entries.map(entry => line_for(entry)) }
+  counts =
+    Tally.all.map(tally => "{tally.label} {entries.count(entry => tally_of(entry) == tally)}")
+  lines.push(counts.join(", "))
+  Report { lines, is_settled: entries.all(entry => tally_of(entry) != :check_by_hand) }
+}
+
+fn line_for(entry: Entry) -> Text {
+  match entry {
+    :unreadable(line_number) => "line {line_number}: unreadable"
+    :student(name, verdict) => "{name}: {words_for(verdict)}"
+  }
+}
+
+fn words_for(verdict: marking.Verdict) -> Text {
+  match verdict {
+    :right => "right"
+    :wrong(is_too_small) => if is_too_small { "wrong, too small" } else { "wrong, too large" }
+    :no_value(reason) => "no value: {reason}"
+    :unreadable(reason) => "unreadable: {reason}"
+    :undecided => "undecided"
+    :blank => "blank"
+  }
 }
