@@ -1,9 +1,9 @@
 // Marks a whole class, from a line NAME: ANSWER for each student.
 import unicode
 import ./answers { Answer }
-import ./marking { Verdict }
+import ./marking { Mark }
 
-pub type Entry = unreadable(line_number: Int) | student(name: Text, verdict: Verdict)
+pub type Entry = unreadable(line_number: Int) | student(name: Text, mark: Mark)
 
 // Returns an entry for each line that isn't blank.
 pub fn mark(lines: [List<u8>], key: Answer, time_limit: Duration) -> List<Entry> {
@@ -15,7 +15,7 @@ pub fn mark(lines: [List<u8>], key: Answer, time_limit: Duration) -> List<Entry>
       continue
     }
 
-    entries.push(:student(name, marking.mark(written, key, time_limit)))
+    entries.push(:student(name, marking.mark(marking.steps_of(written), key, time_limit)))
   }
 
   entries
@@ -24,5 +24,5 @@ pub fn mark(lines: [List<u8>], key: Answer, time_limit: Duration) -> List<Entry>
 fn name_and_answer(line: [u8]) -> (Str, Str)? {
   (before, after) = (try line.utf8()).cut(':')
   name = unicode.trim(before)
-  if name.is_empty() { none } else { (name, unicode.trim(try after)) }
+  if name.is_empty() { none } else { (name, try after) }
 }

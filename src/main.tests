@@ -182,3 +182,34 @@ test "mark prints only a message if the key or the file is no good" with scenari
       == refused(2, `can't read "other.txt": no such file or folder`)
   })
 }
+
+test "mark says where the working first went wrong" with scenarios {
+  with_tool(() => {
+    input = """
+      Ann: 1/(√3 - 1) = (√3 + 1)/((√3 - 1)(√3 + 1)) = (√3 + 1)/2
+      Bo: 1/(√3 - 1) = (√3 + 1)/(3 + 1) = (√3 + 1)/4
+      Cy: = (√3 + 1)/(3 - 1) = √3/2 + 1
+      Di: (√3 - 1)/2 = (√3 + 1)/2
+      Hal: =
+      """
+    expect run_command("mark '1/(√3 - 1)' -", input: input) == printed([
+      "Ann: right",
+      "Bo: wrong, too small; step 2 is wrong",
+      "Cy: wrong, too large; step 2 is wrong",
+      "Di: right; step 1 is wrong",
+      "Hal: blank",
+      "right 2, not simplified 0, wrong 2, blank 1, check by hand 0",
+    ])
+  })
+}
+
+test "a step that has to be checked sets the exit code, and not the count" with scenarios {
+  with_tool(() => {
+    expect run_command("mark 2 -", input: "Flo: x = 2") == printed(
+      ["Flo: right; check step 1", "right 1, not simplified 0, wrong 0, blank 0, check by hand 0"],
+      3,
+    )
+    expect run_command("mark -q 2 -", input: "Flo: x = 2").exit_code == 3
+    expect run_command("mark -q 2 -", input: "Flo: 3 = x = 2").exit_code == 0
+  })
+}

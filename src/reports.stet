@@ -2,7 +2,7 @@
 import ./answers { Answer }
 import ./class { Entry }
 import ./comparing { Verdict }
-import ./marking
+import ./marking { Slip }
 import ./ordering { Ranking }
 
 pub data Report { lines: List<Text>, is_settled: Bool }
@@ -101,8 +101,8 @@ table Tally      | label: Str {
 }
 
 fn tally_of(entry: Entry) -> Tally {
-  :student(_, verdict) = entry else return :check_by_hand
-  match verdict {
+  :student(_, mark) = entry else return :check_by_hand
+  match mark.verdict {
     :right => :right
     :wrong(_) | :no_value(_) => :wrong
     :blank => :blank
@@ -110,19 +110,29 @@ fn tally_of(entry: Entry) -> Tally {
   }
 }
 
+fn needs_checking(entry: Entry) -> Bool {
+  tally_of(entry) == :check_by_hand
+    or entry is :student(_, mark) and mark.slip is some(slip) and not slip.is_wrong
+}
+
 pub fn marked(entries: [Entry], is_quiet: Bool) -> Report {
   var lines: List<Text> = if is_quiet { [] } else { entries.map(entry => line_for(entry)) }
   counts =
     Tally.all.map(tally => "{tally.label} {entries.count(entry => tally_of(entry) == tally)}")
   lines.push(counts.join(", "))
-  Report { lines, is_settled: entries.all(entry => tally_of(entry) != :check_by_hand) }
+  Report { lines, is_settled: not entries.any(entry => needs_checking(entry)) }
 }
 
 fn line_for(entry: Entry) -> Text {
   match entry {
     :unreadable(line_number) => "line {line_number}: unreadable"
-    :student(name, verdict) => "{name}: {words_for(verdict)}"
+    :student(name, mark) => "{name}: {words_for(mark.verdict)}{remark_on(mark.slip)}"
   }
+}
+
+fn remark_on(slip: Slip?) -> Text {
+  some(Slip { step_number, is_wrong }) = slip else return ""
+  if is_wrong { "; step {step_number} is wrong" } else { "; check step {step_number}" }
 }
 
 fn words_for(verdict: marking.Verdict) -> Text {

@@ -1,0 +1,24 @@
+fn marked(written: Str, key: Str) -> Mark {
+  given = answers.read_all([key], shows_working: false, time_limit: forever)
+  mark(steps_of(written), given[0], forever)
+}
+
+expect steps_of("= 1 + 1 = \u{a0} == 2 =") == ["1 + 1", "2"]
+expect marked("= =", "1") == Mark { verdict: :blank, slip: none }
+
+test "the last step gives the verdict, and the first that isn't shown equal is the slip" {
+  kinds: List<Text> = ["2", "1", "1/0", "x"]
+  picks = [each(0..4), each(0..4), each(0..4)]
+  found = marked(picks.map(pick => kinds[pick]).join(" = "), "√4")
+  expect marked(kinds[picks[2]], "√4") == Mark { verdict: found.verdict, slip: none }
+  expect found.slip == picks
+    .find_where(pick => pick != 0)
+    .map(at => { Slip { step_number: at + 1, is_wrong: picks[at] != 3 } })
+}
+
+test "a key that wasn't reduced makes no step right, and none wrong without a gap" {
+  key = answers.read("√(5 + 2√6)")
+  expect mark(["√2 + √3", "3"], key, forever)
+    == Mark { verdict: :wrong(is_too_small: true), slip: Slip { step_number: 1, is_wrong: false } }
+  expect mark(["√(5 + 2√6)"], key, forever) == Mark { verdict: :undecided, slip: none }
+}
