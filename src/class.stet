@@ -2,12 +2,13 @@
 import unicode
 import ./answers { Answer }
 import ./marking { Mark }
+import ./mistakes { Mistakes }
 
-pub type Entry = unreadable(line_number: Int) | student(name: Text, mark: Mark)
+pub type Entry = unreadable(line_number: Int) | student(name: Text, mark: Mark, same_as: Text?)
 
 // Returns an entry for each line that isn't blank.
 pub fn mark(lines: [List<u8>], key: Answer, time_limit: Duration) -> List<Entry> {
-  var entries = List<Entry>()
+  var entries = List<Entry>(), mistakes = Mistakes()
   for at, line in lines {
     if line.utf8() is some(text) and unicode.trim(text).is_empty() { continue }
     (name, written) = name_and_answer(line) else {
@@ -15,7 +16,14 @@ pub fn mark(lines: [List<u8>], key: Answer, time_limit: Duration) -> List<Entry>
       continue
     }
 
-    entries.push(:student(name, marking.mark(marking.steps_of(written), key, time_limit)))
+    found = marking.mark(marking.steps_of(written), key, time_limit)
+    var same_as: Text? = none
+    if found.verdict is :wrong(answer, _) {
+      same_as = mistakes.first_equal_to(answer, time_limit)
+      mistakes.add(name, answer)
+    }
+
+    entries.push(:student(name, found, same_as))
   }
 
   entries

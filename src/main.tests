@@ -113,6 +113,8 @@ test "mark gives each student a verdict, and counts them" with scenarios {
         Ann: 5√2
         Ed: 7.0710678118654752440084436210485
         Flo: 7√2
+        Gus: √98
+        Hal: 14/√2
         Ida: -5√2
         Jo:
         Kit: 10/(√2 - √2)
@@ -122,10 +124,12 @@ test "mark gives each student a verdict, and counts them" with scenarios {
       "Ann: right",
       "Ed: wrong, too large",
       "Flo: wrong, too large",
+      "Gus: wrong, too large, same as Flo",
+      "Hal: wrong, too large, same as Flo",
       "Ida: wrong, too small",
       "Jo: blank",
       "Kit: no value: it divides by zero",
-      "right 1, not simplified 0, wrong 4, blank 1, check by hand 0",
+      "right 1, not simplified 0, wrong 6, blank 1, check by hand 0",
     ])
     expect run_command("mark -q -√2 -", input: "Ann: -√2\nBo: √2\nCy: x\n")
       == printed(["right 1, not simplified 0, wrong 1, blank 0, check by hand 1"], 3)
@@ -190,6 +194,7 @@ test "mark says where the working first went wrong" with scenarios {
       Bo: 1/(√3 - 1) = (√3 + 1)/(3 + 1) = (√3 + 1)/4
       Cy: = (√3 + 1)/(3 - 1) = √3/2 + 1
       Di: (√3 - 1)/2 = (√3 + 1)/2
+      Ed: 1/(√3 - 1) = (√3 + 1)/(1 - 1) = 1/4 + √3/4
       Hal: =
       """
     expect run_command("mark '1/(√3 - 1)' -", input: input) == printed([
@@ -197,8 +202,9 @@ test "mark says where the working first went wrong" with scenarios {
       "Bo: wrong, too small; step 2 is wrong",
       "Cy: wrong, too large; step 2 is wrong",
       "Di: right; step 1 is wrong",
+      "Ed: wrong, too small, same as Bo; step 2 is wrong",
       "Hal: blank",
-      "right 2, not simplified 0, wrong 2, blank 1, check by hand 0",
+      "right 2, not simplified 0, wrong 3, blank 1, check by hand 0",
     ])
   })
 }

@@ -5,7 +5,7 @@ import ./comparing
 
 pub type Verdict =
   | right
-  | wrong(is_too_small: Bool)
+  | wrong(answer: Answer, is_too_small: Bool)
   | no_value(reason: Text)
   | unreadable(reason: Text)
   | undecided
@@ -36,7 +36,7 @@ pub fn mark(steps: [Str], key: Answer, time_limit: Duration) -> Mark {
 fn slip_in(verdict: Verdict, step_number: Int) -> Slip? {
   match verdict {
     :right => none
-    :wrong(_) | :no_value(_) => Slip { step_number, is_wrong: true }
+    :wrong(_, _) | :no_value(_) => Slip { step_number, is_wrong: true }
     :unreadable(_) | :undecided | :blank => Slip { step_number, is_wrong: false }
   }
 }
@@ -51,8 +51,8 @@ fn check(step: Str, key: Answer, time_limit: Duration) -> Verdict {
 
   match comparing.relation(given[0], key, time_limit) {
     :equal => :right
-    :less => :wrong(is_too_small: true)
-    :greater => :wrong(is_too_small: false)
+    :less => :wrong(given[0], is_too_small: true)
+    :greater => :wrong(given[0], is_too_small: false)
     :undecided => :undecided
   }
 }

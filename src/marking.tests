@@ -19,6 +19,6 @@ test "the last step gives the verdict, and the first that isn't shown equal is t
 test "a key that wasn't reduced makes no step right, and none wrong without a gap" {
   key = answers.read("√(5 + 2√6)")
   expect mark(["√2 + √3", "3"], key, forever)
-    == Mark { verdict: :wrong(is_too_small: true), slip: Slip { step_number: 1, is_wrong: false } }
+    is Mark { verdict: :wrong(_, true), slip: some(Slip { step_number: 1, is_wrong: false }) }
   expect mark(["√(5 + 2√6)"], key, forever) == Mark { verdict: :undecided, slip: none }
 }

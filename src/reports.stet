@@ -101,10 +101,10 @@ table Tally      | label: Str {
 }
 
 fn tally_of(entry: Entry) -> Tally {
-  :student(_, mark) = entry else return :check_by_hand
+  :student(_, mark, _) = entry else return :check_by_hand
   match mark.verdict {
     :right => :right
-    :wrong(_) | :no_value(_) => :wrong
+    :wrong(_, _) | :no_value(_) => :wrong
     :blank => :blank
     :unreadable(_) | :undecided => :check_by_hand
   }
@@ -112,7 +112,7 @@ fn tally_of(entry: Entry) -> Tally {
 
 fn needs_checking(entry: Entry) -> Bool {
   tally_of(entry) == :check_by_hand
-    or entry is :student(_, mark) and mark.slip is some(slip) and not slip.is_wrong
+    or entry is :student(_, mark, _) and mark.slip is some(slip) and not slip.is_wrong
 }
 
 pub fn marked(entries: [Entry], is_quiet: Bool) -> Report {
@@ -126,7 +126,10 @@ pub fn marked(entries: [Entry], is_quiet: Bool) -> Report {
 fn line_for(entry: Entry) -> Text {
   match entry {
     :unreadable(line_number) => "line {line_number}: unreadable"
-    :student(name, mark) => "{name}: {words_for(mark.verdict)}{remark_on(mark.slip)}"
+    :student(name, mark, same_as) => {
+      likeness = if same_as is some(other) { ", same as {other}" } else { "" }
+      "{name}: {words_for(mark.verdict)}{likeness}{remark_on(mark.slip)}"
+    }
   }
 }
 
@@ -138,7 +141,7 @@ fn remark_on(slip: Slip?) -> Text {
 fn words_for(verdict: marking.Verdict) -> Text {
   match verdict {
     :right => "right"
-    :wrong(is_too_small) => if is_too_small { "wrong, too small" } else { "wrong, too large" }
+    :wrong(_, is_too_small) => if is_too_small { "wrong, too small" } else { "wrong, too large" }
     :no_value(reason) => "no value: {reason}"
     :unreadable(reason) => "unreadable: {reason}"
     :undecided => "undecided"
