@@ -40,7 +40,7 @@ fn bounds_of(expression: Expression, scale: Scale) -> Bounds? {
   }
 
   match expression {
-    :number(value) => Bounds.around(value, scale)
+    :number(value, _) => Bounds.around(value, scale)
     :negative(inner) => (try bounds_of(inner, scale)).negated()
     :sum(terms) => {
       var total = Bounds.around(Fraction.from_int(0), scale)

@@ -34,7 +34,7 @@ pub fn evaluate(expression: Expression, edit roots: Roots, edit working: Working
   claim if fails Undefined(_) { not expression.has_value() }
 
   match expression {
-    :number(value) => :fraction(value)
+    :number(value, _) => :fraction(value)
     :negative(inner) => evaluate(inner, edit roots, edit working).negated()
     :sum(terms) => add_up(terms, edit roots, edit working)
     :product(first, rest) => {

@@ -6,7 +6,7 @@ import ./fraction { Fraction }
 import ./reals/real { Real, whole }
 
 pub type Expression =
-  | number(Fraction)
+  | number(value: Fraction, is_decimal: Bool)
   | negative(Expression)
   | sum(List<Expression>)
   | product(first: Expression, rest: List<Factor>)
@@ -18,7 +18,7 @@ pub data Factor { is_divisor: Bool, value: Expression }
 // What an expression means. The claims on evaluating and comparing are all in these terms.
 pub spec fn Expression.real(self) -> Real {
   match self {
-    :number(value) => value.real()
+    :number(value, _) => value.real()
     :negative(inner) => inner.real().negated()
     :sum(terms) => sum_of(terms, terms.size)
     :product(first, rest) => first.real().times(product_of(rest, rest.size))
@@ -49,7 +49,7 @@ pub spec fn product_of(factors: [Factor], count: Int) -> Real {
 // `real` only means something if this is true.
 pub spec fn Expression.has_value(self) -> Bool {
   match self {
-    :number(_) => true
+    :number(_, _) => true
     :negative(inner) => inner.has_value()
     :sum(terms) => every term in terms { term.has_value() }
     :product(first, rest) => first.has_value() and every factor in rest {
@@ -57,6 +57,17 @@ pub spec fn Expression.has_value(self) -> Bool {
     }
     :power(base, exponent) => base.has_value() and (exponent > 0 or base.real() != whole(0))
     :root(inner) => inner.has_value() and whole(0).is_at_most(inner.real())
+  }
+}
+
+// Returns true if the expression itself, or anything inside it, passes the test.
+pub fn Expression.has_part(self, passes: fn(Expression) -> Bool) -> Bool {
+  passes(self) or match self {
+    :number(_, _) => false
+    :negative(inner) | :power(inner, _) | :root(inner) => inner.has_part(passes)
+    :sum(terms) => terms.any(term => term.has_part(passes))
+    :product(first, rest) =>
+      first.has_part(passes) or rest.any(factor => factor.value.has_part(passes))
   }
 }
 
@@ -168,7 +179,7 @@ fn parse_atom(edit input: Scanner) -> Expression {
   max_depth 500  // This keeps the stack from overflowing.
 
   if eat_any(edit input, ["√", "sqrt"]) { return :root(parse_atom(edit input)) }
-  if not input.eat_token("(") { return :number(parse_number(edit input)) }
+  if not input.eat_token("(") { return parse_number(edit input) }
 
   inside = parse_sum(edit input)
   if not input.eat_token(")") { fail input.error("expected +, -, *, / or a closing bracket") }
@@ -176,7 +187,7 @@ fn parse_atom(edit input: Scanner) -> Expression {
 }
 
 // A decimal stands for its exact value, so 0.33 is 33/100.
-fn parse_number(edit input: Scanner) -> Fraction {
+fn parse_number(edit input: Scanner) -> Expression {
   whole = input.eat_word(digits)
   has_point = input.eat(".")
   places = input.eat_while(digits)
@@ -184,5 +195,5 @@ fn parse_number(edit input: Scanner) -> Fraction {
 
   top = Integer.parse_decimal("{whole}{places}", system.no_limit)
     else fail input.error("expected a number, a bracket, √ or sqrt")
-  Fraction(top, Integer.from_int(10).pow(places.size))
+  :number(Fraction(top, Integer.from_int(10).pow(places.size)), is_decimal: has_point)
 }

@@ -1,7 +1,7 @@
 // Writes every operation in brackets, to show how the text was grouped.
 fn bracketed(expression: Expression) -> Text {
   match expression {
-    :number(value) => "{value}"
+    :number(value, _) => "{value}"
     :negative(inner) => "(-{bracketed(inner)})"
     :sum(terms) => "({terms.map(term => bracketed(term)).join(" + ")})"
     :product(first, rest) => {

@@ -111,6 +111,7 @@ test "mark gives each student a verdict, and counts them" with scenarios {
       "class.txt",
       """
         Ann: 5√2
+        Cy: 10/√2
         Ed: 7.0710678118654752440084436210485
         Flo: 7√2
         Gus: √98
@@ -122,6 +123,7 @@ test "mark gives each student a verdict, and counts them" with scenarios {
     )
     expect run_command("mark '6/√2 + √8' class.txt") == printed([
       "Ann: right",
+      "Cy: right, not simplified: root in a denominator",
       "Ed: wrong, too large",
       "Flo: wrong, too large",
       "Gus: wrong, too large, same as Flo",
@@ -129,7 +131,7 @@ test "mark gives each student a verdict, and counts them" with scenarios {
       "Ida: wrong, too small",
       "Jo: blank",
       "Kit: no value: it divides by zero",
-      "right 1, not simplified 0, wrong 6, blank 1, check by hand 0",
+      "right 1, not simplified 1, wrong 6, blank 1, check by hand 0",
     ])
     expect run_command("mark -q -√2 -", input: "Ann: -√2\nBo: √2\nCy: x\n")
       == printed(["right 1, not simplified 0, wrong 1, blank 0, check by hand 1"], 3)
@@ -146,6 +148,7 @@ test "mark reads an untidy file, and goes on past what it can't read" with scena
       "Question 4",
       "Bo: 1/2√3",
       ": √3/6",
+      "Ann Lee:1/√12",
       "Cy: √3:6",
       "Zoë: √(1 - √2)",
     ]
@@ -157,9 +160,10 @@ test "mark reads an untidy file, and goes on past what it can't read" with scena
         "line 3: unreadable",
         "Bo: unreadable: use brackets to show whether this is in the denominator",
         "line 5: unreadable",
+        "Ann Lee: right, not simplified: root in a denominator",
         "Cy: unreadable: expected +, -, * or /",
         "Zoë: no value: it takes the square root of 1 - √2, which is negative",
-        "right 1, not simplified 0, wrong 1, blank 0, check by hand 4",
+        "right 1, not simplified 1, wrong 1, blank 0, check by hand 4",
       ],
       3,
     )
@@ -195,6 +199,7 @@ test "mark says where the working first went wrong" with scenarios {
       Cy: = (√3 + 1)/(3 - 1) = √3/2 + 1
       Di: (√3 - 1)/2 = (√3 + 1)/2
       Ed: 1/(√3 - 1) = (√3 + 1)/(1 - 1) = 1/4 + √3/4
+      Gus: 1/(√3 - 1) =
       Hal: =
       """
     expect run_command("mark '1/(√3 - 1)' -", input: input) == printed([
@@ -203,8 +208,9 @@ test "mark says where the working first went wrong" with scenarios {
       "Cy: wrong, too large; step 2 is wrong",
       "Di: right; step 1 is wrong",
       "Ed: wrong, too small, same as Bo; step 2 is wrong",
+      "Gus: right, not simplified: root in a denominator",
       "Hal: blank",
-      "right 2, not simplified 0, wrong 3, blank 1, check by hand 0",
+      "right 2, not simplified 1, wrong 3, blank 1, check by hand 0",
     ])
   })
 }

@@ -1,10 +1,13 @@
 // Marks one student's answer. Nothing here can see another student's.
 import unicode
-import ./answers { Answer }
-import ./comparing
+import ./answers { Answer, Refusal }
+import ./comparing { Relation }
+import ./effort
+import ./simplicity { Reason }
 
 pub type Verdict =
   | right
+  | not_simplified(Reason)
   | wrong(answer: Answer, is_too_small: Bool)
   | no_value(reason: Text)
   | unreadable(reason: Text)
@@ -23,36 +26,50 @@ pub fn steps_of(written: Str) -> List<Str> {
 
 pub fn mark(steps: [Str], key: Answer, time_limit: Duration) -> Mark {
   last = steps.last() else return Mark { verdict: :blank, slip: none }
-  verdict = check(last, key, time_limit)
+  finding = check(last, key, time_limit)
+  verdict = verdict_on(finding, time_limit)
   if steps.size == 1 { return Mark { verdict, slip: none } }
 
   for at, step in steps[..steps.size - 1] {
     if slip_in(check(step, key, time_limit), at + 1) is some(slip) { return Mark { verdict, slip } }
   }
 
-  Mark { verdict, slip: slip_in(verdict, steps.size) }
+  Mark { verdict, slip: slip_in(finding, steps.size) }
 }
 
-fn slip_in(verdict: Verdict, step_number: Int) -> Slip? {
-  match verdict {
-    :right => none
-    :wrong(_, _) | :no_value(_) => Slip { step_number, is_wrong: true }
-    :unreadable(_) | :undecided | :blank => Slip { step_number, is_wrong: false }
-  }
-}
+// How one step stands to the key.
+type Finding = compared(Answer, Relation) | refused(Refusal)
 
-fn check(step: Str, key: Answer, time_limit: Duration) -> Verdict {
+fn check(step: Str, key: Answer, time_limit: Duration) -> Finding {
   given = answers.read_all([step], shows_working: false, time_limit: time_limit) catch e {
-    return match e {
-      :unreadable(_, reason) => :unreadable(reason)
-      :no_value(_, reason) => :no_value(reason)
-    }
+    return :refused(e)
   }
 
-  match comparing.relation(given[0], key, time_limit) {
-    :equal => :right
-    :less => :wrong(given[0], is_too_small: true)
-    :greater => :wrong(given[0], is_too_small: false)
-    :undecided => :undecided
+  :compared(given[0], comparing.relation(given[0], key, time_limit))
+}
+
+fn verdict_on(last: Finding, time_limit: Duration) -> Verdict {
+  match last {
+    :compared(answer, :equal) => {
+      search = effort.attempt(time_limit, () => simplicity.first_reason(answer.expression))
+        else return :undecided
+      if search is some(reason) { :not_simplified(reason) } else { :right }
+    }
+    :compared(answer, :less) => :wrong(answer, is_too_small: true)
+    :compared(answer, :greater) => :wrong(answer, is_too_small: false)
+    :compared(_, :undecided) => :undecided
+    :refused(:no_value(_, reason)) => :no_value(reason)
+    :refused(:unreadable(_, reason)) => :unreadable(reason)
+  }
+}
+
+fn slip_in(finding: Finding, step_number: Int) -> Slip? {
+  match finding {
+    :compared(_, :equal) => none
+    :compared(_, :less | :greater) | :refused(:no_value(_, _)) => Slip {
+      step_number,
+      is_wrong: true,
+    }
+    :compared(_, :undecided) | :refused(:unreadable(_, _)) => Slip { step_number, is_wrong: false }
   }
 }

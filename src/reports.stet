@@ -104,6 +104,7 @@ fn tally_of(entry: Entry) -> Tally {
   :student(_, mark, _) = entry else return :check_by_hand
   match mark.verdict {
     :right => :right
+    :not_simplified(_) => :not_simplified
     :wrong(_, _) | :no_value(_) => :wrong
     :blank => :blank
     :unreadable(_) | :undecided => :check_by_hand
@@ -141,6 +142,7 @@ fn remark_on(slip: Slip?) -> Text {
 fn words_for(verdict: marking.Verdict) -> Text {
   match verdict {
     :right => "right"
+    :not_simplified(reason) => "right, not simplified: {reason.words}"
     :wrong(_, is_too_small) => if is_too_small { "wrong, too small" } else { "wrong, too large" }
     :no_value(reason) => "no value: {reason}"
     :unreadable(reason) => "unreadable: {reason}"

@@ -1,0 +1,80 @@
+// Sees an expression as the terms that were written, once there's no arithmetic left in it.
+import ./expression { Expression, Factor }
+import ./fraction { Fraction }
+
+// multiplier × the root of the sum of `radicand`, or if that's empty, just the multiplier.
+pub data Term { multiplier: Fraction, radicand: List<Term> }
+
+// Returns the terms, with those in brackets and numerators, or none if there's arithmetic left.
+// No divisor may be 0.
+pub fn of(expression: Expression) -> List<Term>? {
+  match expression {
+    :number(value, _) => [Term { multiplier: value, radicand: [] }]
+    :negative(inner) => scaled(try of(inner), Fraction.from_int(-1))
+    :sum(parts) => {
+      var all = List<Term>()
+      for part in parts { all.append(try of(part)) }
+      all
+    }
+    :product(first, rest) => of_factors(first, rest)
+    :power(_, _) => none
+    :root(inner) => [Term { multiplier: Fraction.from_int(1), radicand: try of(inner) }]
+  }
+}
+
+// Factors group from the left, so 3√2/2 is a product over a number, and 1/2 × √2 is a fraction
+// times a root.
+fn of_factors(first: Expression, rest: [Factor]) -> List<Term>? {
+  match rest {
+    [other] if not other.is_divisor => of_product(first, other.value)
+    [bottom] if not has_fraction(first) => divided(try of(first), bottom.value)
+    [other, bottom] if bottom.is_divisor and not other.is_divisor => {
+      if has_fraction(first) or has_fraction(other.value) { return none }
+      divided(try of_product(first, other.value), bottom.value)
+    }
+    [bottom, root] if bottom.is_divisor and not root.is_divisor and is_whole_number(first) =>
+      divided(try of_product(first, root.value), bottom.value)
+    else => none
+  }
+}
+
+fn of_product(number: Expression, root: Expression) -> List<Term>? {
+  if is_root(number) and not is_root(root) { return of_product(root, number) }
+  if not is_number_or_fraction(number) or not is_root(root) { return none }
+  scaled(try of(root), (try of(number))[0].multiplier)
+}
+
+fn divided(take top: List<Term>, bottom: Expression) -> List<Term>? {
+  if not is_whole_number(bottom) { return none }
+  scaled(top, (try of(bottom))[0].multiplier.reciprocal())
+}
+
+fn scaled(take terms: List<Term>, factor: Fraction) -> List<Term> {
+  for edit term in terms { term.multiplier = term.multiplier.times(factor) }
+  terms
+}
+
+// Returns true if there's a division or a decimal anywhere in it.
+pub fn has_fraction(expression: Expression) -> Bool {
+  expression.has_part(part => match part {
+    :number(_, is_decimal) => is_decimal
+    :product(_, rest) => rest.any(factor => factor.is_divisor)
+    else => false
+  })
+}
+
+fn unsigned(expression: Expression) -> read Expression {
+  if expression is :negative(inner) { unsigned(inner) } else { expression }
+}
+
+fn is_root(expression: Expression) -> Bool { unsigned(expression) is :root(_) }
+
+fn is_whole_number(expression: Expression) -> Bool { unsigned(expression) is :number(_, false) }
+
+fn is_number_or_fraction(expression: Expression) -> Bool {
+  match unsigned(expression) {
+    :number(_, _) => true
+    :product(top, [bottom]) => bottom.is_divisor and is_whole_number(top)
+    else => false
+  }
+}
