@@ -111,7 +111,9 @@ test "mark gives each student a verdict, and counts them" with scenarios {
       "class.txt",
       """
         Ann: 5√2
+        Bo: sqrt(50)
         Cy: 10/√2
+        Di: 3√2 + 2√2
         Ed: 7.0710678118654752440084436210485
         Flo: 7√2
         Gus: √98
@@ -123,7 +125,9 @@ test "mark gives each student a verdict, and counts them" with scenarios {
     )
     expect run_command("mark '6/√2 + √8' class.txt") == printed([
       "Ann: right",
+      "Bo: right, not simplified: square factor",
       "Cy: right, not simplified: root in a denominator",
+      "Di: right, not simplified: terms to collect",
       "Ed: wrong, too large",
       "Flo: wrong, too large",
       "Gus: wrong, too large, same as Flo",
@@ -131,8 +135,10 @@ test "mark gives each student a verdict, and counts them" with scenarios {
       "Ida: wrong, too small",
       "Jo: blank",
       "Kit: no value: it divides by zero",
-      "right 1, not simplified 1, wrong 6, blank 1, check by hand 0",
+      "right 1, not simplified 3, wrong 6, blank 1, check by hand 0",
     ])
+    expect run_command("mark -q √12 -", input: "Ann: 2√3\nBo: √12\nCy: 3√2\nDi: √3 * 2\n")
+      == printed(["right 2, not simplified 1, wrong 1, blank 0, check by hand 0"])
     expect run_command("mark -q -√2 -", input: "Ann: -√2\nBo: √2\nCy: x\n")
       == printed(["right 1, not simplified 0, wrong 1, blank 0, check by hand 1"], 3)
     expect run_command("mark 1 -")
@@ -199,19 +205,24 @@ test "mark says where the working first went wrong" with scenarios {
       Cy: = (√3 + 1)/(3 - 1) = √3/2 + 1
       Di: (√3 - 1)/2 = (√3 + 1)/2
       Ed: 1/(√3 - 1) = (√3 + 1)/(1 - 1) = 1/4 + √3/4
+      Flo: x = (2 + 2√3)/4
       Gus: 1/(√3 - 1) =
       Hal: =
       """
-    expect run_command("mark '1/(√3 - 1)' -", input: input) == printed([
-      "Ann: right",
-      "Bo: wrong, too small; step 2 is wrong",
-      "Cy: wrong, too large; step 2 is wrong",
-      "Di: right; step 1 is wrong",
-      "Ed: wrong, too small, same as Bo; step 2 is wrong",
-      "Gus: right, not simplified: root in a denominator",
-      "Hal: blank",
-      "right 2, not simplified 1, wrong 3, blank 1, check by hand 0",
-    ])
+    expect run_command("mark '1/(√3 - 1)' -", input: input) == printed(
+      [
+        "Ann: right",
+        "Bo: wrong, too small; step 2 is wrong",
+        "Cy: wrong, too large; step 2 is wrong",
+        "Di: right; step 1 is wrong",
+        "Ed: wrong, too small, same as Bo; step 2 is wrong",
+        "Flo: right, not simplified: fraction cancels; check step 1",
+        "Gus: right, not simplified: root in a denominator",
+        "Hal: blank",
+        "right 2, not simplified 2, wrong 3, blank 1, check by hand 0",
+      ],
+      3,
+    )
   })
 }
 
@@ -223,5 +234,77 @@ test "a step that has to be checked sets the exit code, and not the count" with 
     )
     expect run_command("mark -q 2 -", input: "Flo: x = 2").exit_code == 3
     expect run_command("mark -q 2 -", input: "Flo: 3 = x = 2").exit_code == 0
+  })
+}
+
+test "mark gives the first reason why a right answer isn't simplified" with scenarios {
+  with_tool(() => {
+    input = """
+      a: (√6 + √2)/2
+      b: √2/2 + √6/2
+      c: 0.5√2 + (1/2)√6
+      d: -(-(√6) - √2)/2
+      e: (1 + √3)/√2
+      f: (√6 - √2)^-1 * 2
+      g: √(3/2) + √8/4
+      h: √0.5 + √6/2
+      i: √2(1 + √3)/2
+      j: (√2 + √6)/(1 + 1)
+      k: (√8/2 + √6)/2
+      l: (√8 + √24)/4
+      m: √(8 + 4√3)/2
+      n: √(2 + √3)
+      o: (3√2 + √6)/2 - √2
+      p: 0 + (√2 + √6)/2
+      q: (2√2 + 2√6)/4
+      r: √2/2 + 3√6/6
+      """
+    expect run_command("mark '√(2 + √3)' -", input: input) == printed([
+      "a: right",
+      "b: right",
+      "c: right",
+      "d: right",
+      "e: right, not simplified: root in a denominator",
+      "f: right, not simplified: root in a denominator",
+      "g: right, not simplified: fraction under a root",
+      "h: right, not simplified: fraction under a root",
+      "i: right, not simplified: arithmetic left",
+      "j: right, not simplified: arithmetic left",
+      "k: right, not simplified: arithmetic left",
+      "l: right, not simplified: square factor",
+      "m: right, not simplified: square factor",
+      "n: right, not simplified: root unnests",
+      "o: right, not simplified: terms to collect",
+      "p: right, not simplified: terms to collect",
+      "q: right, not simplified: fraction cancels",
+      "r: right, not simplified: fraction cancels",
+      "right 4, not simplified 14, wrong 0, blank 0, check by hand 0",
+    ])
+  })
+}
+
+test "mark finds those reasons under a root that doesn't unnest" with scenarios {
+  with_tool(() => {
+    input = """
+      a: √(4 + 2√2)
+      b: √(2√2 + 4)
+      c: √2√(2 + √2)
+      d: √(4 + √8)
+      e: √(4 + √2 + √2)
+      f: √(10 + 7√2) - √(2 + √2)
+      g: √(4 + 2√2)/1
+      h: √(4 + 2√2) - 10^-100
+      """
+    expect run_command("mark '√(2 + √2) + √(2 - √2)' -", input: input) == printed([
+      "a: right",
+      "b: right",
+      "c: right, not simplified: arithmetic left",
+      "d: right, not simplified: square factor",
+      "e: right, not simplified: terms to collect",
+      "f: right, not simplified: terms to collect",
+      "g: right, not simplified: fraction cancels",
+      "h: wrong, too small",
+      "right 2, not simplified 5, wrong 1, blank 0, check by hand 0",
+    ])
   })
 }

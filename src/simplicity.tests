@@ -1,3 +1,7 @@
+import ./answers
+import ./form
+import ./samples { Sample }
+
 fn reason_for(text: Str) -> Reason? { first_reason(expression.parse(text)) }
 
 test "signs, the order of terms and spare brackets don't matter" {
@@ -49,4 +53,75 @@ test "arithmetic is left in a power, a divisor, a numerator or a product" {
   ] {
     expect reason_for(text) == :arithmetic_left
   }
+}
+
+test "a root of 0, of 1 or of terms that share a square has a square factor" {
+  text = each(
+    "√0",
+    "√(-(-1))",
+    "√4",
+    "2√50",
+    "√(8 + 4√3)",
+    "√(4 + √8)",
+    "√(9√2)",
+    "√(0√2)",
+    "√(4 + 4)",
+    "√(3 + 2√2) + √12/2",
+  )
+  expect reason_for(text) == :square_factor
+}
+
+test "square factors are searched for as far as simplify does" {
+  expect reason_for("√999969000187000867") == :square_factor   // 999983² × 1000003
+  expect reason_for("√2000000028000000098") == :square_factor  // 2 × 1000000007²
+  expect reason_for("√1000039000207000297") is none            // 1000003² × 1000033
+}
+
+test "a root unnests if its value takes fewer levels than were written" {
+  text = each(
+    "√(2 + √3)",
+    "√(3 - 2)",
+    "√(1 + 3)",
+    "√(2 + √2 - √2)",
+    "√(5 + √(3 + 2√2))",
+    "1 + 1 + √(3 - 2√2)",
+  )
+  expect reason_for(text) == :root_unnests
+}
+
+test "there are terms to collect in the step, or under any root" {
+  text = each(
+    "0 + √2",
+    "1 - 1",
+    "1/2 + 1/3",
+    "(3√2 + √6)/2 - √2",
+    "√(2 + 3)",
+    "√√(1 + √2 + √2)",
+    "√(2 + √2) + √(2 - √2)",
+    "2/4 + 1",
+    "√1000039000207000297 + √1000033",
+  )
+  expect reason_for(text) == :terms_to_collect
+}
+
+test "a fraction cancels if it's over 1, or all of it shares a factor" {
+  text = each(
+    "2/4",
+    "0/5",
+    "√2/-1",
+    "(2 + 4√2)/6",
+    "√2/2 + 3√6/6",
+    "(2/4)√2",
+    "2/4 * √2",
+    "√2 * 2/4",
+    "(3/1)√2",
+  )
+  expect reason_for(text) == :fraction_cancels
+  expect reason_for("(2 + 3√2)/6") is none
+}
+
+test "a standard form has no reason" (a: Sample, b: Sample) {
+  (x, y) = (form.text(a.number()), form.text(b.number().abs()))
+  text = each("({x})/6", "√({y})", "({x})/(1 + √({y}))")
+  expect reason_for(answers.reduce(expression.parse(text), shows_working: false).form.text) is none
 }
