@@ -29,8 +29,19 @@ pub fn mark(lines: [List<u8>], key: Answer, time_limit: Duration) -> List<Entry>
   entries
 }
 
-fn name_and_answer(line: [u8]) -> (Str, Str)? {
+fn name_and_answer(line: [u8]) -> (Text, Str)? {
   (before, after) = (try line.utf8()).cut(':')
   name = unicode.trim(before)
-  if name.is_empty() { none } else { (name, try after) }
+  if name.is_empty() { none } else { (printable(name), try after) }
+}
+
+// On a terminal, a control character in one name could rub out another student's verdict.
+fn printable(name: Str) -> Text {
+  var shown = ""
+  for char in name.chars {
+    is_control = char != '\t' and Int(char) is 0..=0x1f | 0x7f..=0x9f
+    shown.push_char(if is_control { '\u{fffd}' } else { char })
+  }
+
+  shown
 }

@@ -25,6 +25,12 @@ pub fn attempt<R: Copy + Owned, E: Copy>(
   }
 }
 
+// Returns none if `work` panicked, as on a stack overflow, or took the last of the process's
+// memory. The runtime logs why. This is for work that the rest can go on without.
+pub fn contain<R: Copy + Owned>(work: concurrent fn() -> R) -> R? {
+  tasks.isolated(work) catch tasks.StopReport(_) { return none }
+}
+
 // Also returns if it's canceled. Growth is measured from the lowest reading, since the first may be
 // a sample from before the last attempt's memory was freed.
 fn wait_for_memory_to_grow(bytes: Int) {

@@ -3,12 +3,13 @@ import unicode
 import ./answers { Answer, Refusal }
 import ./comparing { Relation }
 import ./effort
+import ./expression { Expression }
 import ./simplicity { Reason }
 
 pub type Verdict =
   | right
   | not_simplified(Reason)
-  | wrong(answer: Answer, is_too_small: Bool)
+  | wrong(answer: Frozen<Answer>, is_too_small: Bool)
   | no_value(reason: Text)
   | unreadable(reason: Text)
   | undecided
@@ -37,30 +38,37 @@ pub fn mark(steps: [Str], key: Answer, time_limit: Duration) -> Mark {
   Mark { verdict, slip: slip_in(finding, steps.size) }
 }
 
-// How one step stands to the key.
-type Finding = compared(Answer, Relation) | refused(Refusal)
+// How one step stands to the key. It's `stopped` if the work ended before there was a comparison.
+type Finding = compared(Frozen<Answer>, Relation) | refused(Refusal) | stopped
 
 fn check(step: Str, key: Answer, time_limit: Duration) -> Finding {
-  given = answers.read_all([step], shows_working: false, time_limit: time_limit) catch e {
-    return :refused(e)
-  }
+  effort.contain(() => read_and_compare(step, key, time_limit) catch e { :refused(e) })
+    else :stopped
+}
 
-  :compared(given[0], comparing.relation(given[0], key, time_limit))
+fn read_and_compare(step: Str, key: Answer, time_limit: Duration) -> Finding {
+  // A line can be far longer than an argument, so even reading it needs a limit.
+  var answer = effort.attempt(time_limit, () => answers.read(step)) else return :stopped
+  answer.try_to_reduce(shows_working: false, time_limit: time_limit)
+  relation = comparing.relation(answer, key, time_limit)
+  :compared(Frozen.of(answer), relation)
 }
 
 fn verdict_on(last: Finding, time_limit: Duration) -> Verdict {
   match last {
-    :compared(answer, :equal) => {
-      search = effort.attempt(time_limit, () => simplicity.first_reason(answer.expression))
-        else return :undecided
-      if search is some(reason) { :not_simplified(reason) } else { :right }
-    }
+    :compared(answer, :equal) =>
+      effort.contain(() => verdict_on_equal(answer.expression, time_limit)) else :undecided
     :compared(answer, :less) => :wrong(answer, is_too_small: true)
     :compared(answer, :greater) => :wrong(answer, is_too_small: false)
-    :compared(_, :undecided) => :undecided
+    :compared(_, :undecided) | :stopped => :undecided
     :refused(:no_value(_, reason)) => :no_value(reason)
     :refused(:unreadable(_, reason)) => :unreadable(reason)
   }
+}
+
+fn verdict_on_equal(step: Expression, time_limit: Duration) -> Verdict {
+  search = effort.attempt(time_limit, () => simplicity.first_reason(step)) else return :undecided
+  if search is some(reason) { :not_simplified(reason) } else { :right }
 }
 
 fn slip_in(finding: Finding, step_number: Int) -> Slip? {
@@ -70,6 +78,9 @@ fn slip_in(finding: Finding, step_number: Int) -> Slip? {
       step_number,
       is_wrong: true,
     }
-    :compared(_, :undecided) | :refused(:unreadable(_, _)) => Slip { step_number, is_wrong: false }
+    :compared(_, :undecided) | :refused(:unreadable(_, _)) | :stopped => Slip {
+      step_number,
+      is_wrong: false,
+    }
   }
 }

@@ -1,8 +1,9 @@
 // Remembers a class's wrong answers, to say who gave the same one first.
 import ./answers { Answer }
 import ./comparing
+import ./effort
 
-pub data Mistake { name: Text, answer: Answer }
+pub data Mistake { name: Text, answer: Frozen<Answer> }
 
 // Equal values have one standard form, unless it may hide a square factor. So an answer is only
 // compared with the few that could equal it, and a large class doesn't take quadratic time.
@@ -16,7 +17,7 @@ pub type Mistakes {
 pub fn Mistakes.new() -> Mistakes { Mistakes {} }
 
 // An answer that wasn't reduced is never shown equal to another, so it isn't kept.
-pub fn Mistakes.add(edit self, name: Str, answer: Answer) {
+pub fn Mistakes.add(edit self, name: Str, answer: Frozen<Answer>) {
   form = answer.reduction?.form else return
   if form.may_hide_square {
     @may_hide_square.push(@all.size)
@@ -31,7 +32,8 @@ pub fn Mistakes.add(edit self, name: Str, answer: Answer) {
 pub fn Mistakes.first_equal_to(self, answer: Answer, time_limit: Duration) -> Text? {
   for at in @candidates_for(answer) {
     earlier = @all[at]
-    if comparing.relation(answer, earlier.answer, time_limit) == :equal { return earlier.name }
+    relation = effort.contain(() => comparing.relation(answer, earlier.answer, time_limit))
+    if relation is some(:equal) { return earlier.name }
   }
 
   none

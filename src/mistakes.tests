@@ -7,7 +7,7 @@ fn matches_of(given: [Answer]) -> Text {
   var mistakes = Mistakes(), found = ""
   for at, answer in given {
     found.add(mistakes.first_equal_to(answer, forever) else "-")
-    mistakes.add("{at}", answer)
+    mistakes.add("{at}", Frozen.of(answer))
   }
 
   found
