@@ -31,8 +31,8 @@ pub fn read_all(texts: [Text], shows_working: Bool, time_limit: Duration) -> Lis
   answers
 }
 
-pub fn read(text: Str) -> Answer {
-  parsed = expression.parse(text) catch e {
+pub fn read(text: Str, depth_limit: Size = expression.usual_depth_limit) -> Answer {
+  parsed = expression.parse(text, depth_limit) catch e {
     fail Refusal.unreadable("can't read \"{text}\" at column {e.column}: {e.message}", e.message)
   }
 

@@ -75,20 +75,18 @@ pub data Unreadable { column: Int, message: Text }
 
 const digits = ascii_set("0123456789")
 
-pub fn parse(text: Str) -> Expression {
-  var input = scan.new(text)
-  parse_all(edit input) catch e {
-    found = match e {
-      scan.ParseError(error) => error
-      TooDeep(_) => input.error("it's nested too deeply")
-    }
+// This keeps the stack from overflowing. A number, and each bracket and root around it, is a level.
+pub const usual_depth_limit = 500
 
-    fail Unreadable { column: text[..found.offset].char_count() + 1, message: found.message }
+pub fn parse(text: Str, depth_limit: Size = usual_depth_limit) -> Expression {
+  var input = scan.new(text)
+  parse_all(edit input, depth_limit) catch e {
+    fail Unreadable { column: text[..e.offset].char_count() + 1, message: e.message }
   }
 }
 
-fn parse_all(edit input: Scanner) -> Expression {
-  expression = parse_sum(edit input)
+fn parse_all(edit input: Scanner, depth_limit: Size) -> Expression {
+  expression = parse_sum(edit input, depth_limit)
   match input.skip_to_token() {
     none => expression
     some(')') => fail input.error("this bracket was never opened")
@@ -106,13 +104,13 @@ fn eat_any(edit input: Scanner, spellings: [Str]) -> Bool {
 
 fn eat_minus(edit input: Scanner) -> Bool { eat_any(edit input, ["-", "−"]) }
 
-fn parse_sum(edit input: Scanner) -> Expression {
-  var terms: List<Expression> = [parse_product(edit input)]
+fn parse_sum(edit input: Scanner, levels_left: Size) -> Expression {
+  var terms: List<Expression> = [parse_product(edit input, levels_left)]
   loop {
     if input.eat_token("+") {
-      terms.push(parse_product(edit input))
+      terms.push(parse_product(edit input, levels_left))
     } else if eat_minus(edit input) {
-      terms.push(:negative(parse_product(edit input)))
+      terms.push(:negative(parse_product(edit input, levels_left)))
     } else {
       return if terms.size == 1 { terms.remove(0) } else { :sum(terms) }
     }
@@ -126,8 +124,8 @@ fn is_at_implied_factor(edit input: Scanner) -> Bool {
   ["(", "√", "sqrt"].any(start => input.rest.starts_with(start))
 }
 
-fn parse_product(edit input: Scanner) -> Expression {
-  first = parse_signed(edit input)
+fn parse_product(edit input: Scanner, levels_left: Size) -> Expression {
+  first = parse_signed(edit input, levels_left)
   var rest = List<Factor>()
   loop {
     is_divisor = eat_any(edit input, ["/", "÷"])
@@ -138,13 +136,13 @@ fn parse_product(edit input: Scanner) -> Expression {
       }
     }
 
-    rest.push(Factor { is_divisor, value: parse_signed(edit input) })
+    rest.push(Factor { is_divisor, value: parse_signed(edit input, levels_left) })
   }
 
   if rest.is_empty() { first } else { :product(first, rest) }
 }
 
-fn parse_signed(edit input: Scanner) -> Expression {
+fn parse_signed(edit input: Scanner, levels_left: Size) -> Expression {
   var is_negative = false
   loop {
     if eat_minus(edit input) {
@@ -154,12 +152,12 @@ fn parse_signed(edit input: Scanner) -> Expression {
     }
   }
 
-  value = parse_power(edit input)
+  value = parse_power(edit input, levels_left)
   if is_negative { :negative(value) } else { value }
 }
 
-fn parse_power(edit input: Scanner) -> Expression {
-  base = parse_atom(edit input)
+fn parse_power(edit input: Scanner, levels_left: Size) -> Expression {
+  base = parse_atom(edit input, levels_left)
   if input.eat_token("²") { return :power(base, 2) }
   if input.eat_token("³") { return :power(base, 3) }
   if not eat_any(edit input, ["^", "**"]) { return base }
@@ -175,13 +173,13 @@ fn parse_power(edit input: Scanner) -> Expression {
   :power(base, if is_negative { -size } else { size })
 }
 
-fn parse_atom(edit input: Scanner) -> Expression {
-  max_depth 500  // This keeps the stack from overflowing.
+fn parse_atom(edit input: Scanner, levels_left: Size) -> Expression {
+  if levels_left == 0 { fail input.error("it's nested too deeply") }
 
-  if eat_any(edit input, ["√", "sqrt"]) { return :root(parse_atom(edit input)) }
+  if eat_any(edit input, ["√", "sqrt"]) { return :root(parse_atom(edit input, levels_left - 1)) }
   if not input.eat_token("(") { return parse_number(edit input) }
 
-  inside = parse_sum(edit input)
+  inside = parse_sum(edit input, levels_left - 1)
   if not input.eat_token(")") { fail input.error("expected +, -, *, / or a closing bracket") }
   inside
 }

@@ -48,10 +48,17 @@ fn check(step: Str, key: Answer, time_limit: Duration) -> Finding {
 
 fn read_and_compare(step: Str, key: Answer, time_limit: Duration) -> Finding {
   // A line can be far longer than an argument, so even reading it needs a limit.
-  var answer = effort.attempt(time_limit, () => answers.read(step)) else return :stopped
+  var answer = effort.attempt(time_limit, () => read(step, key)) else return :stopped
   answer.try_to_reduce(shows_working: false, time_limit: time_limit)
   relation = comparing.relation(answer, key, time_limit)
   :compared(Frozen.of(answer), relation)
+}
+
+// A standard form writes √√2 as √(√2), so the key's can be twice as deep as any that's usually
+// read.
+fn read(step: Str, key: Answer) -> Answer {
+  is_standard_form = key.reduction is some(reduction) and step == reduction.form.text
+  answers.read(step, expression.usual_depth_limit * if is_standard_form { 2 } else { 1 })
 }
 
 fn verdict_on(last: Finding, time_limit: Duration) -> Verdict {

@@ -22,3 +22,14 @@ test "a key that wasn't reduced makes no step right, and none wrong without a ga
     is Mark { verdict: :wrong(_, true), slip: some(Slip { step_number: 1, is_wrong: false }) }
   expect mark(["√(5 + 2√6)"], key, forever) == Mark { verdict: :undecided, slip: none }
 }
+
+// Comparing two such towers takes hours, so this only reads the form and looks for a reason.
+test "the standard form of the deepest key is read, though nothing else that deep is" {
+  set_time_limit(120s)
+  written = "(1 - {"√".repeat(498)}2)/3"
+  key = answers.read_all([written], shows_working: false, time_limit: forever)[0]
+  standard = "(1 - {"√(".repeat(497)}√2{")".repeat(497)})/3"
+  expect key.reduction?.form.text == standard
+  expect verdict_on_equal(read(standard, key).expression, forever) == :right
+  expect read("0 + {standard}", key) fails Refusal.unreadable(_, "it's nested too deeply")
+}
