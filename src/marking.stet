@@ -21,17 +21,71 @@ pub data Slip { step_number: Int, is_wrong: Bool }
 // `slip` is the first one, and is none unless there are several steps.
 pub data Mark { verdict: Verdict, slip: Slip? }
 
+// The claims are about a step's text, and what `read` makes of it.
+spec fn expression_in(step: Str, key: Answer) -> Expression? {
+  read(step, key).expression catch _ { return none }
+}
+
+pub spec fn is_right(step: Str, key: Answer) -> Bool {
+  expression_in(step, key) is some(given)
+    and given.has_value()
+    and key.expression.has_value()
+    and given.real() == key.real()
+}
+
+pub spec fn is_wrong(step: Str, key: Answer) -> Bool {
+  expression_in(step, key) is some(given) and (not given.has_value() or given.real() != key.real())
+}
+
+// Returns true if the verdict is true of an answer's last step.
+pub spec fn Verdict.holds(self, last: Str, key: Answer) -> Bool {
+  match self {
+    :right | :not_simplified(_) => is_right(last, key)
+    :wrong(answer, is_too_small) => is_wrong(last, key)
+      and expression_in(last, key) == some(answer.expression)
+      and answer.expression.has_value()
+      and key.expression.has_value()
+      and if is_too_small {
+        answer.real().is_below(key.real())
+      } else {
+        key.real().is_below(answer.real())
+      }
+    :no_value(_) => expression_in(last, key) is some(given) and not given.has_value()
+    :unreadable(_) => expression_in(last, key) is none
+    :undecided => true
+    :blank => false
+  }
+}
+
 pub fn steps_of(written: Str) -> List<Str> {
   written.split('=').map(step => unicode.trim(step)).filter(step => not step.is_empty())
 }
 
 pub fn mark(steps: [Str], key: Answer, time_limit: Duration) -> Mark {
+  claim if steps.last() is some(last) {
+    result.verdict.holds(last, key)
+  } else {
+    result.verdict is :blank
+  }
+
+  // Every step before the slip is right, and a slip is only called wrong if it is.
+  claim if result.slip is some(slip) {
+    steps.size > 1
+      and 1 <= slip.step_number <= steps.size
+      and (every at in 0..slip.step_number - 1 { is_right(steps[at], key) })
+      and if slip.is_wrong { is_wrong(steps[slip.step_number - 1], key) }
+  } else {
+    steps.size <= 1 or every step in steps { is_right(step, key) }
+  }
+
   last = steps.last() else return Mark { verdict: :blank, slip: none }
   finding = check(last, key, time_limit)
   verdict = verdict_on(finding, time_limit)
   if steps.size == 1 { return Mark { verdict, slip: none } }
 
   for at, step in steps[..steps.size - 1] {
+    invariant every done in 0..at { is_right(steps[done], key) }
+
     if slip_in(check(step, key, time_limit), at + 1) is some(slip) { return Mark { verdict, slip } }
   }
 
@@ -41,12 +95,29 @@ pub fn mark(steps: [Str], key: Answer, time_limit: Duration) -> Mark {
 // How one step stands to the key. It's `stopped` if the work ended before there was a comparison.
 type Finding = compared(Frozen<Answer>, Relation) | refused(Refusal) | stopped
 
+spec fn Finding.holds(self, step: Str, key: Answer) -> Bool {
+  match self {
+    :compared(_, :undecided) | :stopped => true
+    :compared(answer, relation) => expression_in(step, key) == some(answer.expression)
+      and answer.expression.has_value()
+      and key.expression.has_value()
+      and relation.holds(answer.real(), key.real())
+    :refused(:no_value(_, _)) => expression_in(step, key) is some(given) and not given.has_value()
+    :refused(:unreadable(_, _)) => expression_in(step, key) is none
+  }
+}
+
 fn check(step: Str, key: Answer, time_limit: Duration) -> Finding {
+  claim result.holds(step, key)
+
   effort.contain(() => read_and_compare(step, key, time_limit) catch e { :refused(e) })
     else :stopped
 }
 
 fn read_and_compare(step: Str, key: Answer, time_limit: Duration) -> Finding {
+  claim if succeeds { result.holds(step, key) }
+  claim if fails Refusal(refusal) { Finding.refused(refusal).holds(step, key) }
+
   // A line can be far longer than an argument, so even reading it needs a limit.
   var answer = effort.attempt(time_limit, () => read(step, key)) else return :stopped
   answer.try_to_reduce(shows_working: false, time_limit: time_limit)
@@ -62,6 +133,10 @@ fn read(step: Str, key: Answer) -> Answer {
 }
 
 fn verdict_on(last: Finding, time_limit: Duration) -> Verdict {
+  claim every step: Str, key: Answer {
+    if last.holds(step, key) { result.holds(step, key) }
+  }
+
   match last {
     :compared(answer, :equal) =>
       effort.contain(() => verdict_on_equal(answer.expression, time_limit)) else :undecided
@@ -74,6 +149,8 @@ fn verdict_on(last: Finding, time_limit: Duration) -> Verdict {
 }
 
 fn verdict_on_equal(step: Expression, time_limit: Duration) -> Verdict {
+  claim result is :right | :not_simplified(_) | :undecided
+
   search = effort.attempt(time_limit, () => simplicity.first_reason(step)) else return :undecided
   if search is some(reason) { :not_simplified(reason) } else { :right }
 }

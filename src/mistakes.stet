@@ -30,6 +30,12 @@ pub fn Mistakes.add(edit self, name: Str, answer: Frozen<Answer>) {
 
 // Returns the name on the first one that's shown equal to `answer`.
 pub fn Mistakes.first_equal_to(self, answer: Answer, time_limit: Duration) -> Text? {
+  claim if result is some(name) {
+    any earlier in @all {
+      earlier.name == name and earlier.answer.real() == answer.real()
+    }
+  }
+
   for at in @candidates_for(answer) {
     earlier = @all[at]
     relation = effort.contain(() => comparing.relation(answer, earlier.answer, time_limit))
