@@ -23,7 +23,7 @@ test "a key that wasn't reduced makes no step right, and none wrong without a ga
   expect mark(["√(5 + 2√6)"], key, forever) == Mark { verdict: :undecided, slip: none }
 }
 
-// Comparing two such towers takes hours, so this only reads the form and looks for a reason.
+// Comparing two such towers takes minutes, so that part is left to slow/deep_key.sh.
 test "the standard form of the deepest key is read, though nothing else that deep is" {
   set_time_limit(120s)
   written = "(1 - {"√".repeat(498)}2)/3"

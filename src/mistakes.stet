@@ -6,7 +6,7 @@ import ./effort
 pub data Mistake { name: Text, answer: Frozen<Answer> }
 
 // Equal values have one standard form, unless it may hide a square factor. So an answer is only
-// compared with the few that could equal it, and a large class doesn't take quadratic time.
+// compared with the few that could equal it, and not with every earlier one in a large class.
 pub type Mistakes {
   pub readonly all: List<Mistake> = [],
   // These two hold positions in `all`.

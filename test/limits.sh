@@ -64,6 +64,7 @@ expect_lost() {
 expect_lost simplify √8 > /dev/full
 expect_lost compare √8 3 > /dev/full
 expect_lost order -q --time-limit 200ms "$tiny" 0 > /dev/full
+echo 'Ann: x' | expect_lost mark 1 - > /dev/full
 expect_lost --help > /dev/full
 expect_lost compare -h > /dev/full
 
