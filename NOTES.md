@@ -67,6 +67,8 @@
 - An answer that wasn't reduced is never `same as` another, and no other is the same as it.
 - Products and divisions group from the left, so `1/2 * √3` is a fraction times a root. A fraction
   there is one whole number over another, and `2.0` is a decimal and not a whole number.
+- `square factor` searches each root by itself. So it misses a prime above 1,000,000 that `simplify`
+  only finds because another root shares it.
 - "A root of 0, of 1" goes by what's written, so the REASON for √(3 - 2) is `root unnests`.
 - A step that's written just as the key's standard form is read however deeply it's nested. That
   form can have twice as many brackets and root signs open as the key does.
