@@ -1,10 +1,8 @@
 # Notes
 
 ## Open questions about the spec
-- **Should `mark` object to a multiplier of 0 or 1?** `1√2` for √2 and `0√2` for 0 are plain `right`,
-  since each is one number times one root and none of the seven reasons names them.
-- **Are the brackets in `3(√2/2)` spare?** We take it that they aren't, since they change what's
-  multiplied. So that has `arithmetic left`, as `√2/2 * 3` does, while `3√2/2` is plain `right`.
+- **Is `√2 × 1/2` a root times 1?** We take it that it is, since products group from the left. So it
+  has `arithmetic left`, as `1√2/2` does, while `1/2 × √2` and `√2 × (1/2)` are plain `right`.
 
 ## Rules that must always hold
 1. A standard form, and each line of its working, has exactly the value of what I typed.
@@ -18,9 +16,10 @@
    well that is hidden.
 8. An answer or a step is marked right only if it exactly equals the key, and wrong only if it
    doesn't.
-9. Nothing in one student's line stops the marking or changes another's verdict, apart from
+9. Nothing in one student's lines stops the marking or changes another's verdict, apart from
    `same as`.
 10. Given time, the key's standard form is always marked plain `right`.
+11. An answer gets the same verdict on several lines as it would on one.
 
 ## Other rules
 - Exact bounds aren't "a rounded decimal". Order may be found from fractions that are known to lie
@@ -58,6 +57,11 @@
   still show that an answer is wrong, but none is right.
 - Names, answers and steps are trimmed of any Unicode space. Steps are numbered once the empty ones
   have been dropped.
+- A line that begins with `=`, after any Unicode space, carries on the answer above it, across blank
+  lines. A line with no name or no colon ends that answer, and starts none. So each `=` line below
+  it is unreadable too, and isn't given to an earlier student.
+- Invalid UTF-8 in any of a student's lines makes them all one `line N: unreadable`, as it would on
+  one line. N is the line that has the name.
 - A control character in a name, other than a tab, is printed as �, so that it can't rub out another
   student's verdict on a terminal.
 - Reading a step is an attempt with its own limits, and so is looking for a REASON. An answer that
@@ -67,6 +71,9 @@
 - An answer that wasn't reduced is never `same as` another, and no other is the same as it.
 - Products and divisions group from the left, so `1/2 * √3` is a fraction times a root. A fraction
   there is one whole number over another, and `2.0` is a decimal and not a whole number.
+- A root times a whole number that's written as 0 or 1 has `arithmetic left`, in either order and
+  with any sign. `01` counts as 1, but the decimal `1.0` and the fraction `1/1` don't.
+- The brackets in `3(√2/2)` aren't spare, so it has `arithmetic left`, while `3√2/2` is plain `right`.
 - `square factor` searches each root by itself. So it misses a prime above 1,000,000 that `simplify`
   only finds because another root shares it.
 - "A root of 0, of 1" goes by what's written, so the REASON for √(3 - 2) is `root unnests`.
