@@ -309,6 +309,27 @@ test "mark finds those reasons under a root that doesn't unnest" with scenarios 
   })
 }
 
+test "mark doesn't pass a root times 0 or 1 as simplified" with scenarios {
+  with_tool(() => {
+    input = "Ann: 1√2\nBo: √2 × 1\nCy: -1√2 + 2√2\nDi: √2 + 0√3\n"
+    expect run_command("mark '3√2 - 2√2' -", input: input) == printed([
+      "Ann: right, not simplified: arithmetic left",
+      "Bo: right, not simplified: arithmetic left",
+      "Cy: right, not simplified: arithmetic left",
+      "Di: right, not simplified: arithmetic left",
+      "right 0, not simplified 4, wrong 0, blank 0, check by hand 0",
+    ])
+    halves = "Ann: 1√2/2\nBo: 1/2 × √2\nCy: (1/2)√2\nDi: 3(√2/6)\n"
+    expect run_command("mark 1/√2 -", input: halves) == printed([
+      "Ann: right, not simplified: arithmetic left",
+      "Bo: right",
+      "Cy: right",
+      "Di: right, not simplified: arithmetic left",
+      "right 2, not simplified 2, wrong 0, blank 0, check by hand 0",
+    ])
+  })
+}
+
 test "a name can't move the terminal's cursor" with scenarios {
   with_tool(() => {
     expect run_command("mark 1 -", input: "A\u{1b}[1A\rB\u{9b}\tC: 2\nDi: 2") == printed([

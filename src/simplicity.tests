@@ -55,6 +55,28 @@ test "arithmetic is left in a power, a divisor, a numerator or a product" {
   }
 }
 
+test "arithmetic is left in a root times 0 or 1, in either order and with any sign" {
+  number = each("0", "1", "-0", "-1", "+1", "(-(-1))", "01")
+  root = each("√2", "(-√2)", "√8", "√(2 + √2)")
+  product = each("{number}{root}", "{root} × {number}")
+  text = each(product, "{product}/2", "(3 - {product})/2", "√(5 + {product})")
+  expect reason_for(text) == :arithmetic_left
+}
+
+expect reason_for("√(0√2)") == :arithmetic_left
+expect reason_for("1√2/√3") == :root_in_denominator
+expect reason_for("1√0.5") == :fraction_under_root
+
+test "a fraction, a decimal or another whole number isn't a multiplier of 0 or 1" {
+  for text in ["1/2 × √2", "-1/2 × √2", "(1/2)√2", "√2 × (1/2)", "1.0√2", "0.0√2", "10√2", "-√2"] {
+    expect reason_for(text) is none
+  }
+
+  for text in ["1/1 × √2", "0/2 × √2", "(2/2)√2", "√2(0/2)"] {
+    expect reason_for(text) == :fraction_cancels
+  }
+}
+
 test "a root of 0, of 1 or of terms that share a square has a square factor" {
   text = each(
     "√0",
@@ -64,7 +86,6 @@ test "a root of 0, of 1 or of terms that share a square has a square factor" {
     "√(8 + 4√3)",
     "√(4 + √8)",
     "√(9√2)",
-    "√(0√2)",
     "√(4 + 4)",
     "√(3 + 2√2) + √12/2",
   )

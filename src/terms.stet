@@ -33,13 +33,18 @@ fn of_factors(first: Expression, rest: [Factor]) -> List<Term>? {
       divided(try of_product(first, other.value), bottom.value)
     }
     [bottom, root] if bottom.is_divisor and not root.is_divisor and is_whole_number(first) =>
-      divided(try of_product(first, root.value), bottom.value)
+      divided(try of_multiple(first, root.value), bottom.value)
     else => none
   }
 }
 
 fn of_product(number: Expression, root: Expression) -> List<Term>? {
   if is_root(number) and not is_root(root) { return of_product(root, number) }
+  if is_zero_or_one(number) { none } else { of_multiple(number, root) }
+}
+
+// Here the number may be 0 or 1, as it's the top of a fraction in 1/2 × √2.
+fn of_multiple(number: Expression, root: Expression) -> List<Term>? {
   if not is_number_or_fraction(number) or not is_root(root) { return none }
   scaled(try of(root), (try of(number))[0].multiplier)
 }
@@ -70,6 +75,10 @@ fn unsigned(expression: Expression) -> read Expression {
 fn is_root(expression: Expression) -> Bool { unsigned(expression) is :root(_) }
 
 fn is_whole_number(expression: Expression) -> Bool { unsigned(expression) is :number(_, false) }
+
+fn is_zero_or_one(expression: Expression) -> Bool {
+  unsigned(expression) is :number(value, false) and value.top.to_int() is some(0 | 1)
+}
 
 fn is_number_or_fraction(expression: Expression) -> Bool {
   match unsigned(expression) {

@@ -115,6 +115,7 @@ def reason(text):
             any(is_number_or_fraction(a) and b.kind == "root" for a, b in [x.parts, x.parts[::-1]])
             for x in find(step, "times")
         )
+        or any(part.text in ("0", "1") for x in find(step, "times") for part in x.parts)
     ):
         return "arithmetic left"
     for x in radicands:
