@@ -1,18 +1,18 @@
-// Marks a whole class, from a line NAME: ANSWER for each student.
+// Marks a whole class, from a line NAME: ANSWER for each student, and any that carry it on.
 import unicode
 import ./answers { Answer }
+import ./layout
 import ./marking { Mark }
 import ./mistakes { Mistakes }
 
 pub type Entry = unreadable(line_number: Int) | student(name: Text, mark: Mark, same_as: Text?)
 
-// Returns an entry for each line that isn't blank.
-pub fn mark(lines: [List<u8>], key: Answer, time_limit: Duration) -> List<Entry> {
+// Returns an entry for each student, and for each other line that isn't blank.
+pub fn mark(take lines: List<List<u8>>, key: Answer, time_limit: Duration) -> List<Entry> {
   var entries = List<Entry>(), mistakes = Mistakes()
-  for at, line in lines {
-    if line.utf8() is some(text) and unicode.trim(text).is_empty() { continue }
-    (name, written) = name_and_answer(line) else {
-      entries.push(:unreadable(at + 1))
+  for line in layout.join(lines) {
+    (name, written) = name_and_answer(line.bytes) else {
+      entries.push(:unreadable(line.number))
       continue
     }
 
@@ -32,7 +32,7 @@ pub fn mark(lines: [List<u8>], key: Answer, time_limit: Duration) -> List<Entry>
 fn name_and_answer(line: [u8]) -> (Text, Str)? {
   (before, after) = (try line.utf8()).cut(':')
   name = unicode.trim(before)
-  if name.is_empty() { none } else { (printable(name), try after) }
+  if name.is_empty() or name.starts_with("=") { none } else { (printable(name), try after) }
 }
 
 // On a terminal, a control character in one name could rub out another student's verdict.
