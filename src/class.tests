@@ -11,3 +11,57 @@ test "no line changes the marks of those around it" (bytes: List<u8>, text: Text
   found = marks_of(others + [line] + others)
   expect found.first_items(3) == marks_of(others) and found.last_items(3) == marks_of(others)
 }
+
+// What comes before a step. All but the first move it to a new line.
+table Break  | text: Str {
+  same_line  | " = "
+  new_line   | "\n="
+  indented   | "\n \t\u{a0}\u{3000}= "
+  after_gap  | "\n\n \u{a0}\n  = "
+  after_sign | " =\n= "
+}
+
+type Step = right | untidy | wrong | no_value | colon | empty | not_utf8
+
+fn Step.bytes(self) -> List<u8> {
+  match self {
+    :right => concat(["2√3"])
+    :untidy => concat(["√12"])
+    :wrong => concat(["3"])
+    :no_value => concat(["1/0"])
+    :colon => concat(["Bo: 2√3"])
+    :empty => []
+    :not_utf8 => [0xd7]
+  }
+}
+
+data Student { first: Step, rest: Working }
+type Working = List<(Break, Step)> where it.size <= 4
+type Students = List<Student> where it.size <= 4
+
+test "an answer gets the same verdict on several lines as on one" (students: Students) {
+  // Blank lines pad `single`, so that each name has the same line number in both.
+  var several = List<u8>(), single = List<u8>()
+  for at, student in students {
+    start = concat(["s{at}:", student.first.bytes()])
+    several.extend(start)
+    single.extend(start)
+    for (gap, step) in student.rest {
+      several.append(concat([gap.text, step.bytes()]))
+      single.append(concat(["=", step.bytes()]))
+    }
+
+    several.push('\n')
+    while single.count(byte => byte == '\n') < several.count(byte => byte == '\n') {
+      single.push('\n')
+    }
+  }
+
+  found = entries_in(several)
+  expect found == entries_in(single) and found.size == students.size
+}
+
+fn entries_in(file: [u8]) -> List<Entry> {
+  key = answers.read_all(["√12"], shows_working: false, time_limit: forever)
+  mark(file.split('\n').map(line => copy line), key[0], forever)
+}

@@ -167,12 +167,18 @@ def marks(key, answers):
     return [line.split(": ", 1)[1] for line in done.stdout.splitlines()[:-1]]
 
 
+def laid_out(steps):
+    """Writes an answer on one line, or on several."""
+    breaks = [" = "] + random.choice([[], ["\n= ", "\r\n\t=", "\n \n   = ", " =\n= "]])
+    return random.choice([""] + breaks[1:]) + steps[0] + "".join(random.choice(breaks) + x for x in steps[1:])
+
+
 def check_class(key, others):
     pool = [key, standard_form(key), f"({key}) + 10^-40"] + others
     pool += [standard_form(text) for text in others if has_value(text)]
     answers = [[key]] + [random.choices(pool, k=random.randint(1, 3)) for _ in range(8)]
     wrong = []
-    for at, (steps, shown) in enumerate(zip(answers, marks(key, map(" = ".join, answers)), strict=True)):
+    for at, (steps, shown) in enumerate(zip(answers, marks(key, map(laid_out, answers)), strict=True)):
         symbols = [has_value(step) and symbol_between(step, key) for step in steps]
         if not symbols[-1]:
             expected = "no value"

@@ -59,6 +59,12 @@ expect 3 "$only_bo_is_undecided" --time-limit 500ms 1
   expect 3 "$only_bo_is_undecided" --time-limit 1h 1
 )
 
+# One answer may take any number of lines, and its steps are numbered straight through.
+{ echo Ann:; yes '  = 1' | head -n 100000; printf '= 2\n= 1\nBo: 1\n'; } > class.txt
+expect 0 'Ann: right; step 100001 is wrong
+Bo: right
+right 2, not simplified 0, wrong 0, blank 0, check by hand 0' 1
+
 # Comparing each of these wrong answers with every earlier one would take an hour.
 { seq -f 'a: √%g' 20000; seq -f 'b: 2√%g/2' 20000; } > class.txt
 "$PROGRAM" mark √2 class.txt > out
