@@ -5,8 +5,30 @@ pub data Line { number: Int, bytes: List<u8> }
 
 // Drops the blank lines, and adds each that begins with = to the answer above it, if there is one.
 pub fn join(take lines: List<List<u8>>) -> List<Line> {
+  // A student's own line, or one that can't be read, never disappears into the answer above it.
+  claim every at in 0..(old lines).size {
+    if kind_of((old lines)[at]) is :named | :nameless { has_start_at(result, at) }
+  }
+
+  // A line that begins with = stands by itself exactly when it has no answer to carry on.
+  claim every at in 0..(old lines).size {
+    if kind_of((old lines)[at]) is :continuation {
+      has_start_at(result, at) == not has_answer_above(old lines, at)
+    }
+  }
+
   var joined = List<Line>(), is_in_answer = false
   for at, bytes in take lines {
+    invariant is_in_answer == has_answer_above(old lines, at)
+    invariant every line in joined { line.number <= at }
+    invariant every done in 0..at {
+      match kind_of((old lines)[done]) {
+        :named | :nameless => has_start_at(joined, done)
+        :continuation => has_start_at(joined, done) == not has_answer_above(old lines, done)
+        :blank => true
+      }
+    }
+
     kind = kind_of(bytes)
     if kind == :blank { continue }
     if kind == :continuation and is_in_answer {
@@ -18,6 +40,18 @@ pub fn join(take lines: List<List<u8>>) -> List<Line> {
   }
 
   joined
+}
+
+spec fn has_start_at(joined: [Line], at: Int) -> Bool {
+  any line in joined { line.number == at + 1 }
+}
+
+spec fn has_answer_above(lines: [List<u8>], at: Int) -> Bool {
+  0 < at <= lines.size and match kind_of(lines[at - 1]) {
+    :named => true
+    :nameless => false
+    :blank | :continuation => has_answer_above(lines, at - 1)
+  }
 }
 
 type Kind = blank | continuation | named | nameless
