@@ -5,11 +5,18 @@ fn marks_of(lines: [List<u8>]) -> List<Mark> {
   })
 }
 
-test "no line changes the marks of those around it" (bytes: List<u8>, text: Text) {
+test "no line changes the marks of other students" (bytes: List<u8>, text: Text) {
   others: List<List<u8>> = [copy "Ann: 3 = √12".bytes, copy "Bo: 2√3".bytes, copy "Cy: 3".bytes]
-  line = each(bytes, concat(["Di: {text}"]), concat(["Di: 3 = {text} = 3"]))
+  line = each(bytes, concat(["Di: {text}"]), concat(["Di: 3 = {text} = 3"]), concat(["=", bytes]))
   found = marks_of(others + [line] + others)
-  expect found.first_items(3) == marks_of(others) and found.last_items(3) == marks_of(others)
+  expect found.last_items(3) == marks_of(others)
+
+  is_part_of_cy = unicode.trim(line.utf8_lossy()).starts_with("=")
+  if is_part_of_cy {
+    expect found == marks_of(others[..2]) + marks_of([others[2] + line]) + marks_of(others)
+  } else {
+    expect found.first_items(3) == marks_of(others)
+  }
 }
 
 // What comes before a step. All but the first move it to a new line.
