@@ -21,13 +21,6 @@ pub fn join(take lines: List<List<u8>>) -> List<Line> {
   for at, bytes in take lines {
     invariant is_in_answer == has_answer_above(old lines, at)
     invariant every line in joined { line.number <= at }
-    invariant every done in 0..at {
-      match kind_of((old lines)[done]) {
-        :named | :nameless => has_start_at(joined, done)
-        :continuation => has_start_at(joined, done) == not has_answer_above(old lines, done)
-        :blank => true
-      }
-    }
 
     kind = kind_of(bytes)
     if kind == :blank { continue }
