@@ -1,5 +1,39 @@
 # Reviews
 
+## 2027-01-07, second review, of d925557
+**No bug was found.** This review looked where the one below didn't.
+
+### What was tried
+- Every string of two to six tokens from a set of 14, which is 8 million. `mark` agreed with a
+  separate reader on which can be read, which have a value, and which side of the key each is on.
+  The 70,464 with a value were also marked as right answers, and a sample of the reasons read by eye.
+- 20,000 random expressions of deeply nested roots and quotients. Each line of working and each form
+  had the right value, and each form simplified to itself and was plain `right`. 4,320 were rightly
+  refused as having no value, and 29 printed too much to check.
+- 1,500 sums of roots that share powers of primes above 1,000,000, each written in four ways, and
+  100 runs of `order` on ties and on values too close for the bounds to part.
+- Ramanujan's and Viète's nested roots, denominators with up to ten roots, odd values of
+  `--time-limit`, whether it stops one huge division or root on time, and arguments that begin with `-`.
+- For `mark`: classes of 100,000 (3 to 50 s), a file cut short or emptied during the run, and
+  standard input that's a terminal, closed, or nonblocking and sent a byte at a time.
+
+### For the owner to decide
+These are in addition to the eight below, and none breaks a written rule. The key is `5√2`. The
+first three give a misleading mark or count with exit code 0.
+
+1. **Any label with a colon is taken for a student.** `Ann: 6/√2 + √8\n Answer: 5√2` gives
+   `Ann: right, not simplified: root in a denominator`, and `Answer: right`. The headings
+   `Date: 7/1/2027` and `Class: 10` count as two wrong answers, and `Bo: 10` is then `same as Class`.
+   With `-q`, nothing shows it. Should an indented name be flagged?
+2. **Two students on one line can be marked as one.** That happens when `cat` joins files that have no
+   final newline, or when lines end in U+2028 or a vertical tab, as well as with CR (item 2 below).
+   `Ann: 7√2 = 5√2` joined to `Bo: √98 = 7√2` gives `Ann: wrong, too large; step 1 is wrong`, and Bo
+   isn't listed. Should a colon in any step always ask for a check?
+3. **An exact answer followed by its rounded value is wrong.** `Ann: 5√2 = 7.07` gives
+   `wrong, too small; step 2 is wrong`, and `5√2 ≈ 7.07` is unreadable. Should `≈` end an answer?
+4. **A leading `x =` hides a wrong step.** `Ann: x = 7√2 = 5√2` gives `right; check step 1`, with exit
+   code 3. A teacher who sees that step 1 is just `x` isn't told that step 2 is wrong.
+
 ## 2027-01-07, of 923c25b
 **No bug was found.**
 
