@@ -454,3 +454,34 @@ test "a name can't move the terminal's cursor" with scenarios {
     ])
   })
 }
+
+test "a CR alone ends a line" with scenarios {
+  with_tool(() => {
+    input = "Ann: 7√2 = 5√2\rBo: √98\r  = 7√2\r\nCy: √50\n\rQuestion 2\r"
+    expect run_command("mark 5√2 -", input: input) == printed(
+      [
+        "Ann: right; step 1 is wrong",
+        "Bo: wrong, too large; step 1 is wrong",
+        "Cy: right, not simplified: square factor",
+        "line 6: unreadable",
+        "right 1, not simplified 1, wrong 1, blank 0, check by hand 1",
+      ],
+      3,
+    )
+  })
+}
+
+test "two students on one line are left to be checked by hand" with scenarios {
+  with_tool(() => {
+    input = "Ann: 7√2 = 5√2Bo: √98 = 7√2\nCy: 7√2\nDi: 5√2\u{2028}Ed: √50\n= 5√2\n"
+    expect run_command("mark 5√2 -", input: input) == printed(
+      [
+        "Ann: unreadable: a colon in step 2",
+        "Cy: wrong, too large",
+        "Di: unreadable: a colon in step 1",
+        "right 0, not simplified 0, wrong 1, blank 0, check by hand 2",
+      ],
+      3,
+    )
+  })
+}
