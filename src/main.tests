@@ -485,3 +485,54 @@ test "two students on one line are left to be checked by hand" with scenarios {
     )
   })
 }
+
+table Ending | text: Str {
+  lf         | "\n"
+  cr_lf      | "\r\n"
+  cr         | "\r"
+}
+
+// Each line has a text, whose # stands for its position, and an ending.
+table Line | text: Str {
+  right    | "s#: 2 = 1"
+  wrong    | "s#: 2"
+  working  | "= 3"
+  stray    | "Question #"
+  empty    | ""
+}
+
+type Lines = List<(Line, Ending)> where it.size <= 8
+
+test "a class is marked alike with any mixture of line endings" (lines: Lines) with scenarios {
+  var mixed = "", plain = ""
+  for at, (line, ending) in lines {
+    text = line.text.replace("#", "{at}")
+
+    // The space keeps a CR and the next line's LF from being one ending.
+    is_ambiguous = mixed.ends_with("\r") and text.is_empty() and ending == :lf
+    mixed.add("{if is_ambiguous { " " } else { text }}{ending.text}")
+    plain.add("{text}\n")
+  }
+
+  with_tool(() => {
+    expect run_command("mark 1 -", input: mixed) == run_command("mark 1 -", input: plain)
+  })
+}
+
+test "nobody is marked on another's answer, whatever lies between them" with scenarios {
+  answers: List<Text> = ["", "1", "2 = 1", "1\n= 2", "x ="]
+  between = each("", " ", "\t", "=", "\n", "\r", "\r\n", "\u{b}", "\u{85}", "\u{2028}", "\u{feff}")
+  ann = "Ann: {each(answers)}"
+  with_tool(() => {
+    alone = run_command("mark 1 -", input: ann).stdout.lines()[0]
+    for answer in answers {
+      found = run_command("mark 1 -", input: "{ann}{between}Bo: {answer}")
+      verdict = found.stdout.lines()[0]
+      if found.stdout.contains("\nBo: ") {
+        expect verdict == alone
+      } else {
+        expect verdict.starts_with("Ann: unreadable") and found.exit_code == 3
+      }
+    }
+  })
+}
