@@ -57,10 +57,13 @@ fn run(options: Options) -> Report {
   }
 }
 
-// Each line comes without its LF or CR LF, and the first without a byte-order mark.
+// Each line comes without its LF, CR LF or CR, and the first without a byte-order mark.
 fn read_lines(file: cli.FileOrDash) -> List<List<u8>> {
   var lines = List<List<u8>>()
-  io.reader_or_stdin(file.path()).each_line(line => lines.push(line))
+  io.reader_or_stdin(file.path()).each_line(up_to_lf => {
+    for line in up_to_lf.split('\r') { lines.push(line) }
+  })
+
   lines
 }
 

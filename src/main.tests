@@ -447,7 +447,7 @@ test "invalid UTF-8 in any of a student's lines makes them one unreadable line" 
 
 test "a name can't move the terminal's cursor" with scenarios {
   with_tool(() => {
-    expect run_command("mark 1 -", input: "A\u{1b}[1A\rB\u{9b}\tC: 2\nDi: 2") == printed([
+    expect run_command("mark 1 -", input: "A\u{1b}[1A\u{8}B\u{9b}\tC: 2\nDi: 2") == printed([
       "A�[1A�B�\tC: wrong, too large",
       "Di: wrong, too large, same as A�[1A�B�\tC",
       "right 0, not simplified 0, wrong 2, blank 0, check by hand 0",

@@ -169,7 +169,7 @@ def marks(key, answers):
 
 def laid_out(steps):
     """Writes an answer on one line, or on several."""
-    breaks = [" = "] + random.choice([[], ["\n= ", "\r\n\t=", "\n \n   = ", " =\n= "]])
+    breaks = [" = "] + random.choice([[], ["\n= ", "\r\n\t=", "\r= ", "\n \n   = ", " =\n= "]])
     return random.choice([""] + breaks[1:]) + steps[0] + "".join(random.choice(breaks) + x for x in steps[1:])
 
 
