@@ -20,7 +20,8 @@
    `same as`.
 10. Given time, the key's standard form is always marked plain `right`.
 11. An answer gets the same verdict on several lines as it would on one.
-12. A class gets the same verdicts whether its lines end in LF, CR LF or CR.
+12. No student is marked right or wrong on another student's answer.
+13. A class gets the same verdicts whether its lines end in LF, CR LF or CR.
 
 ## Other rules
 - Exact bounds aren't "a rounded decimal". Order may be found from fractions that are known to lie

@@ -167,7 +167,7 @@ test "mark reads an untidy file, and goes on past what it can't read" with scena
         "Bo: unreadable: use brackets to show whether this is in the denominator",
         "line 5: unreadable",
         "Ann Lee: right, not simplified: root in a denominator",
-        "Cy: unreadable: expected +, -, * or /",
+        "Cy: unreadable: a colon in step 1",
         "Zoë: no value: it takes the square root of 1 - √2, which is negative",
         "right 1, not simplified 1, wrong 1, blank 0, check by hand 4",
       ],
@@ -420,7 +420,7 @@ test "a colon in a line that carries on an answer is part of a step" with scenar
     input = "Ann: 1/√4\n= 1:2\nBo: x\n= 1/2\nCy: 1/√4\n= 1/(2 - 2)\n"
     expect run_command("mark 1/√4 -", input: input) == printed(
       [
-        "Ann: unreadable: expected +, -, * or /; check step 2",
+        "Ann: unreadable: a colon in step 2",
         "Bo: right; check step 1",
         "Cy: no value: it divides by zero; step 2 is wrong",
         "right 1, not simplified 0, wrong 1, blank 0, check by hand 1",

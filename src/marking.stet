@@ -12,6 +12,7 @@ pub type Verdict =
   | wrong(answer: Frozen<Answer>, is_too_small: Bool)
   | no_value(reason: Text)
   | unreadable(reason: Text)
+  | colon(step_number: Int)
   | undecided
   | blank
 
@@ -53,7 +54,7 @@ pub spec fn Verdict.holds(self, last: Str, key: Answer) -> Bool {
     :no_value(_) => expression_in(last, key) is some(given) and not given.has_value()
     :unreadable(_) => expression_in(last, key) is none
     :undecided => true
-    :blank => false
+    :blank | :colon(_) => false
   }
 }
 
@@ -62,7 +63,11 @@ pub fn steps_of(written: Str) -> List<Str> {
 }
 
 pub fn mark(steps: [Str], key: Answer, time_limit: Duration) -> Mark {
-  claim if steps.last() is some(last) {
+  // What follows a colon may be another student's answer, so none of the steps is marked.
+  claim (result.verdict is :colon(_)) == any step in steps { step.has(':') }
+  claim if result.verdict is :colon(number) {
+    steps.find_where(step => step.has(':')) == some(number - 1) and result.slip is none
+  } else if steps.last() is some(last) {
     result.verdict.holds(last, key)
   } else {
     result.verdict is :blank
@@ -75,7 +80,11 @@ pub fn mark(steps: [Str], key: Answer, time_limit: Duration) -> Mark {
       and (every at in 0..slip.step_number - 1 { is_right(steps[at], key) })
       and if slip.is_wrong { is_wrong(steps[slip.step_number - 1], key) }
   } else {
-    steps.size <= 1 or every step in steps { is_right(step, key) }
+    steps.size <= 1 or result.verdict is :colon(_) or every step in steps { is_right(step, key) }
+  }
+
+  if steps.find_where(step => step.has(':')) is some(at) {
+    return Mark { verdict: :colon(at + 1), slip: none }
   }
 
   last = steps.last() else return Mark { verdict: :blank, slip: none }

@@ -107,7 +107,7 @@ fn tally_of(entry: Entry) -> Tally {
     :not_simplified(_) => :not_simplified
     :wrong(_, _) | :no_value(_) => :wrong
     :blank => :blank
-    :unreadable(_) | :undecided => :check_by_hand
+    :unreadable(_) | :colon(_) | :undecided => :check_by_hand
   }
 }
 
@@ -146,6 +146,7 @@ fn words_for(verdict: marking.Verdict) -> Text {
     :wrong(_, is_too_small) => if is_too_small { "wrong, too small" } else { "wrong, too large" }
     :no_value(reason) => "no value: {reason}"
     :unreadable(reason) => "unreadable: {reason}"
+    :colon(step_number) => "unreadable: a colon in step {step_number}"
     :undecided => "undecided"
     :blank => "blank"
   }
