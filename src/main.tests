@@ -536,3 +536,21 @@ test "nobody is marked on another's answer, whatever lies between them" with sce
     }
   })
 }
+
+test "a line that begins with == is neither working nor a student" with scenarios {
+  with_tool(() => {
+    input = "Ann: 5√2\n\n=== 2 ===\nBo: √50 == 5√2\n  == Set: B ==\n= 7\nCy: √50\n= = 5√2\n"
+    expect run_command("mark 5√2 -", input: input) == printed(
+      [
+        "Ann: right",
+        "line 3: unreadable",
+        "Bo: right",
+        "line 5: unreadable",
+        "line 6: unreadable",
+        "Cy: right",
+        "right 3, not simplified 0, wrong 0, blank 0, check by hand 3",
+      ],
+      3,
+    )
+  })
+}
