@@ -59,9 +59,10 @@
   still show that an answer is wrong, but none is right.
 - Names, answers and steps are trimmed of any Unicode space. Steps are numbered once the empty ones
   have been dropped.
-- A line that begins with `=`, after any Unicode space, carries on the answer above it, across blank
-  lines. A line with no name or no colon ends that answer, and starts none. So each `=` line below
-  it is unreadable too, and isn't given to an earlier student.
+- A line that begins with a single `=`, after any Unicode space, carries on the answer above it,
+  across blank lines. A `==` heading, or a line with no name or no colon, ends that answer, and starts
+  none. So each `=` line below it is unreadable too, and isn't given to an earlier student.
+- Only the start of a line makes a heading. `= = 5√2` and `Bo: √50 == 5√2` just have an empty step.
 - Invalid UTF-8 in any of a student's lines makes them all one `line N: unreadable`, as it would on
   one line. N is the line that has the name.
 - A control character in a name, other than a tab, is printed as �, so that it can't rub out another

@@ -11,7 +11,8 @@ test "no line changes the marks of other students" (bytes: List<u8>, text: Text)
   found = marks_of(others + [line] + others)
   expect found.last_items(3) == marks_of(others)
 
-  is_part_of_cy = unicode.trim(line.utf8_lossy()).starts_with("=")
+  trimmed = unicode.trim(line.utf8_lossy())
+  is_part_of_cy = trimmed.starts_with("=") and not trimmed.starts_with("==")
   if is_part_of_cy {
     expect found == marks_of(others[..2]) + marks_of([others[2] + line]) + marks_of(others)
   } else {

@@ -3,14 +3,14 @@
 // `number` is where it begins in the file, counting from 1.
 pub data Line { number: Int, bytes: List<u8> }
 
-// Drops the blank lines, and adds each that begins with = to the answer above it, if there is one.
+// Drops the blank lines, and adds each that begins with a single = to any answer above it.
 pub fn join(take lines: List<List<u8>>) -> List<Line> {
   // A student's own line, or one that can't be read, never disappears into the answer above it.
   claim every at in 0..(old lines).size {
     if kind_of((old lines)[at]) is :named | :nameless { has_start_at(result, at) }
   }
 
-  // A line that begins with = stands by itself exactly when it has no answer to carry on.
+  // A line that begins with a single = stands by itself exactly when it has no answer to carry on.
   claim every at in 0..(old lines).size {
     if kind_of((old lines)[at]) is :continuation {
       has_start_at(result, at) == not has_answer_above(old lines, at)
@@ -56,6 +56,7 @@ fn kind_of(line: [u8]) -> Kind {
 
   match line[start..] {
     [] => :blank
+    ['=', '=', ..] => :nameless  // a heading, such as == Set: B ==
     ['=', ..] => :continuation
     [':', ..] => :nameless
     else => if line.has(':') { :named } else { :nameless }
