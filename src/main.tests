@@ -554,3 +554,27 @@ test "a line that begins with == is neither working nor a student" with scenario
     )
   })
 }
+
+test "a root times a fraction is simplified, even if the fraction's top is 1" with scenarios {
+  with_tool(() => {
+    input = """
+      Ann: √2 × 1/2
+      Bo: (√2 × 1)/2
+      Cy: √8 × 1/4
+      Di: √2 - √2 × 1/2
+      Ed: 1√2/2
+      Flo: 1 × √2/2
+      Gus: √2 × 1 - √2/2
+      """
+    expect run_command("mark √2/2 -", input: input) == printed([
+      "Ann: right",
+      "Bo: right",
+      "Cy: right, not simplified: square factor",
+      "Di: right, not simplified: terms to collect",
+      "Ed: right, not simplified: arithmetic left",
+      "Flo: right, not simplified: arithmetic left",
+      "Gus: right, not simplified: arithmetic left",
+      "right 2, not simplified 5, wrong 0, blank 0, check by hand 0",
+    ])
+  })
+}
