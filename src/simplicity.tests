@@ -77,6 +77,23 @@ test "a fraction, a decimal or another whole number isn't a multiplier of 0 or 1
   }
 }
 
+test "a root times a fraction has the same reason as with the fraction first" {
+  root = each("√2", "(-√8)", "√1", "√(3 + 2√2)", "√(2 + 1√2)", "√0.5")
+  (top, bottom) = (each("0", "1", "-01", "2"), each("1", "2", "(-3)"))
+  for place in ["#", "1 - #", "√2 + #", "(#)/5", "3(#)", "√(9 + #)"] {
+    fraction_first = reason_for(place.replace("#", "{top}/{bottom} × {root}"))
+    for product in [
+      "{root} × {top}/{bottom}",
+      "{root} × ({top}/{bottom})",
+      "{root}({top}) ÷ {bottom}",
+      "({root} × {top})/{bottom}",
+      "(-(-({root} × {top})))/{bottom}",
+    ] {
+      expect reason_for(place.replace("#", product)) == fraction_first
+    }
+  }
+}
+
 test "a root of 0, of 1 or of terms that share a square has a square factor" {
   text = each(
     "√0",

@@ -70,6 +70,16 @@ def tree(text):
     return total()
 
 
+def with_fractions_first(node):
+    """A root times one whole number over another is marked as it would be with the fraction first."""
+    parts = tuple(map(with_fractions_first, node.parts))
+    if node.kind == "over" and parts[0].kind == "times":
+        (root, top), bottom = parts[0].parts, parts[1]
+        if (root.kind, top.kind, bottom.kind) == ("root", "whole", "whole"):
+            return Node("times", node.text, (Node("over", f"{top.text}/{bottom.text}", (top, bottom)), root))
+    return node._replace(parts=parts)
+
+
 def find(node, *kinds):
     return [node] * (node.kind in kinds) + [x for part in node.parts for x in find(part, *kinds)]
 
@@ -99,7 +109,7 @@ def standard_form(text):
 
 
 def reason(text):
-    step = tree(text)
+    step = with_fractions_first(tree(text))
     roots, fractions = find(step, "root"), find(step, "over")
     radicands = [root.parts[0] for root in roots]
     divisors = [x.parts[1] for x in fractions]
@@ -143,7 +153,7 @@ def nearly_tidy(depth=2):
         root = f"√({nearly_tidy(depth - 1)})" if random.random() < 0.3 else f"√{number()}"
         shapes = ["R", "R", "-R", "NR", "NR", "R * N", "(R + N)"]
         if depth == 2 or random.random() < 0.1:
-            shapes += ["R/N", "NR/N", "(N/N)R", "N/N * R", "R * N/N", "(NR - N)/N", "N/N", "1.5R"]
+            shapes += ["R/N", "NR/N", "(N/N)R", "N/N * R", "R * N/N", "(R * N)/N", "(NR - N)/N", "N/N", "1.5R"]
         if random.random() < 0.1:
             shapes = ["N/R", "R^-1", "R^2", "N(R/N)", "R/N * N", "R/N/N", "R/2.0", "N * NR", "RR"]
         return re.sub("N", lambda _: number(), random.choice(shapes)).replace("R", root)
