@@ -1,8 +1,7 @@
 # Notes
 
 ## Open questions about the spec
-- **Is `√2 × 1/2` a root times 1?** We take it that it is, since products group from the left. So it
-  has `arithmetic left`, as `1√2/2` does, while `1/2 × √2` and `√2 × (1/2)` are plain `right`.
+None.
 
 ## Rules that must always hold
 1. A standard form, and each line of its working, has exactly the value of what I typed.
@@ -76,6 +75,9 @@
   there is one whole number over another, and `2.0` is a decimal and not a whole number.
 - A root times a whole number that's written as 0 or 1 has `arithmetic left`, in either order and
   with any sign. `01` counts as 1, but the decimal `1.0` and the fraction `1/1` don't.
+- A root times one whole number over another is marked as it would be with the fraction first. So
+  `√2 × 1/2` and `(√2 × 1)/2` are plain `right`, and in `√2 × 1/1` the `fraction cancels`. `1√2/2`,
+  `1 × √2/2` and `(3 + √2 × 1)/2` have `arithmetic left`.
 - The brackets in `3(√2/2)` aren't spare, so it has `arithmetic left`, while `3√2/2` is plain `right`.
 - `square factor` searches each root by itself. So it misses a prime above 1,000,000 that `simplify`
   only finds because another root shares it.

@@ -59,7 +59,13 @@ test "arithmetic is left in a root times 0 or 1, in either order and with any si
   number = each("0", "1", "-0", "-1", "+1", "(-(-1))", "01")
   root = each("√2", "(-√2)", "√8", "√(2 + √2)")
   product = each("{number}{root}", "{root} × {number}")
-  text = each(product, "{product}/2", "(3 - {product})/2", "√(5 + {product})")
+  text = each(
+    product,
+    "{number}{root}/2",
+    "({number} × {root})/2",
+    "(3 - {product})/2",
+    "√(5 + {product})",
+  )
   expect reason_for(text) == :arithmetic_left
 }
 

@@ -27,15 +27,29 @@ pub fn of(expression: Expression) -> List<Term>? {
 fn of_factors(first: Expression, rest: [Factor]) -> List<Term>? {
   match rest {
     [other] if not other.is_divisor => of_product(first, other.value)
-    [bottom] if not has_fraction(first) => divided(try of(first), bottom.value)
+    [bottom] if not has_fraction(first) => divided(try of_numerator(first), bottom.value)
     [other, bottom] if bottom.is_divisor and not other.is_divisor => {
       if has_fraction(first) or has_fraction(other.value) { return none }
-      divided(try of_product(first, other.value), bottom.value)
+      divided(try of_product_in_numerator(first, other.value), bottom.value)
     }
     [bottom, root] if bottom.is_divisor and not root.is_divisor and is_whole_number(first) =>
       divided(try of_multiple(first, root.value), bottom.value)
     else => none
   }
+}
+
+// The brackets in (√2 × 1)/2 are spare.
+fn of_numerator(top: Expression) -> List<Term>? {
+  match top {
+    :negative(inner) => scaled(try of_numerator(inner), Fraction.from_int(-1))
+    :product(first, [other]) if not other.is_divisor => of_product_in_numerator(first, other.value)
+    else => of(top)
+  }
+}
+
+// A number after the root is the top of a fraction, so √2 × 1/2 is as simple as 1/2 × √2.
+fn of_product_in_numerator(first: Expression, second: Expression) -> List<Term>? {
+  if is_root(first) { of_multiple(second, first) } else { of_product(first, second) }
 }
 
 fn of_product(number: Expression, root: Expression) -> List<Term>? {
