@@ -578,3 +578,26 @@ test "a root times a fraction is simplified, even if the fraction's top is 1" wi
     ])
   })
 }
+
+test "a step to check doesn't hide a later wrong step" with scenarios {
+  with_tool(() => {
+    input = """
+      Ann: x = 7√2 = 5√2
+      Bo: x = √50 = y = 1/0 = 7√2
+      Cy: x = 7√2
+      Di: 7√2 = x = 6√2
+      Ed: x = √50 = 5√2
+      """
+    expect run_command("mark 5√2 -", input: input) == printed(
+      [
+        "Ann: right; check step 1; step 2 is wrong",
+        "Bo: wrong, too large; check step 1; step 4 is wrong",
+        "Cy: wrong, too large, same as Bo; check step 1; step 2 is wrong",
+        "Di: wrong, too large; step 1 is wrong",
+        "Ed: right; check step 1",
+        "right 2, not simplified 0, wrong 3, blank 0, check by hand 0",
+      ],
+      3,
+    )
+  })
+}
