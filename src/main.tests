@@ -601,3 +601,19 @@ test "a step to check doesn't hide a later wrong step" with scenarios {
     )
   })
 }
+
+test "the first wrong step is named, whatever comes before it" with scenarios {
+  kinds: List<Text> = ["1", "2", "1/0", "x"]
+  steps = [each(kinds), each(kinds), each(kinds)] + each(List<Text>(), ["1"], ["2"])
+  wrong = steps.find_where(step => step is "2" | "1/0")
+  to_check = steps[..wrong else steps.size].find("x")
+  var remarks = List<Text>()
+  if to_check is some(at) { remarks.push("check step {at + 1}") }
+  if wrong is some(at) { remarks.push("step {at + 1} is wrong") }
+
+  with_tool(() => {
+    found = run_command("mark 1 -", input: "Ann: {steps.join(" = ")}")
+    expect found.stdout.lines()[0].split_text("; ").list()[1..].join("; ") == remarks.join("; ")
+    expect found.exit_code == if to_check is none and steps.last() != "x" { 0 } else { 3 }
+  })
+}

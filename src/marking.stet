@@ -83,6 +83,15 @@ pub fn mark(steps: [Str], key: Answer, time_limit: Duration) -> Mark {
     steps.size <= 1 or result.verdict is :colon(_) or every step in steps { is_right(step, key) }
   }
 
+  // No wrong step is passed over. Each step before the one that's called wrong, or each of them if
+  // none is, was checked and couldn't be shown wrong.
+  claim if steps.size > 1 and result.verdict is not :colon(_) {
+    every at in 0..steps.size {
+      result.slip is some(slip) and slip.is_wrong and at + 1 >= slip.step_number
+        or any check(step) returned found { step == steps[at] and not found.shows_wrong() }
+    }
+  }
+
   if steps.find_where(step => step.has(':')) is some(at) {
     return Mark { verdict: :colon(at + 1), slip: none }
   }
@@ -114,6 +123,10 @@ spec fn Finding.holds(self, step: Str, key: Answer) -> Bool {
     :refused(:no_value(_, _)) => expression_in(step, key) is some(given) and not given.has_value()
     :refused(:unreadable(_, _)) => expression_in(step, key) is none
   }
+}
+
+spec fn Finding.shows_wrong(self) -> Bool {
+  self is :compared(_, :less | :greater) | :refused(:no_value(_, _))
 }
 
 fn check(step: Str, key: Answer, time_limit: Duration) -> Finding {
