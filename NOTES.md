@@ -20,7 +20,9 @@ None.
 10. Given time, the key's standard form is always marked plain `right`.
 11. An answer gets the same verdict on several lines as it would on one.
 12. No student is marked right or wrong on another student's answer.
-13. A class gets the same verdicts whether its lines end in LF, CR LF or CR.
+13. Where a student with several steps is marked right or wrong, the first step that can be shown
+    wrong is named, whatever comes before it.
+14. A class gets the same verdicts whether its lines end in LF, CR LF or CR.
 
 ## Other rules
 - Exact bounds aren't "a rounded decimal". Order may be found from fractions that are known to lie
@@ -68,6 +70,7 @@ None.
   student's verdict on a terminal.
 - Reading a step is an attempt with its own limits, and so is looking for a REASON. An answer that
   equals the key is `undecided` if that search runs out.
+- An `unreadable` or `undecided` answer can have a wrong step named too, unless it has a colon.
 - A step that overflows the stack, or meets a fault of the program, is undecided too. The fault is
   logged to standard error, and the marking goes on.
 - An answer that wasn't reduced is never `same as` another, and no other is the same as it.

@@ -16,11 +16,9 @@ pub type Verdict =
   | undecided
   | blank
 
-// A step that wasn't shown equal to the key. Unless it `is_wrong`, it has to be checked by hand.
-pub data Slip { step_number: Int, is_wrong: Bool }
-
-// `slip` is the first one, and is none unless there are several steps.
-pub data Mark { verdict: Verdict, slip: Slip? }
+// Steps count from 1, and none is named unless there are several. `wrong_step` is the first that
+// was shown wrong, and `step_to_check` the first before it that was shown neither right nor wrong.
+pub data Mark { verdict: Verdict, step_to_check: Int? = none, wrong_step: Int? = none }
 
 // The claims are about a step's text, and what `read` makes of it.
 spec fn expression_in(step: Str, key: Answer) -> Expression? {
@@ -66,48 +64,64 @@ pub fn mark(steps: [Str], key: Answer, time_limit: Duration) -> Mark {
   // What follows a colon may be another student's answer, so none of the steps is marked.
   claim (result.verdict is :colon(_)) == any step in steps { step.has(':') }
   claim if result.verdict is :colon(number) {
-    steps.find_where(step => step.has(':')) == some(number - 1) and result.slip is none
+    steps.find_where(step => step.has(':')) == some(number - 1)
   } else if steps.last() is some(last) {
     result.verdict.holds(last, key)
   } else {
     result.verdict is :blank
   }
 
-  // Every step before the slip is right, and a slip is only called wrong if it is.
-  claim if result.slip is some(slip) {
-    steps.size > 1
-      and 1 <= slip.step_number <= steps.size
-      and (every at in 0..slip.step_number - 1 { is_right(steps[at], key) })
-      and if slip.is_wrong { is_wrong(steps[slip.step_number - 1], key) }
-  } else {
-    steps.size <= 1 or result.verdict is :colon(_) or every step in steps { is_right(step, key) }
+  spec names_steps = steps.size > 1 and result.verdict is not :colon(_)
+  spec wrong_number = result.wrong_step else steps.size + 1
+  claim names_steps or result.step_to_check is none and result.wrong_step is none
+  claim if result.step_to_check is some(number) { 1 <= number < wrong_number }
+  claim if result.wrong_step is some(number) {
+    1 <= number <= steps.size and is_wrong(steps[number - 1], key)
+  }
+
+  // Every step before the first that's named is right, and they all are if none is named.
+  claim if names_steps {
+    every at in 0..(result.step_to_check else wrong_number) - 1 { is_right(steps[at], key) }
   }
 
   // No wrong step is passed over. Each step before the one that's called wrong, or each of them if
   // none is, was checked and couldn't be shown wrong.
-  claim if steps.size > 1 and result.verdict is not :colon(_) {
-    every at in 0..steps.size {
-      result.slip is some(slip) and slip.is_wrong and at + 1 >= slip.step_number
-        or any check(step) returned found { step == steps[at] and not found.shows_wrong() }
+  claim if names_steps {
+    every at in 0..wrong_number - 1 {
+      any check(step) returned found { step == steps[at] and not found.shows_wrong() }
     }
   }
 
-  if steps.find_where(step => step.has(':')) is some(at) {
-    return Mark { verdict: :colon(at + 1), slip: none }
+  // A student who's marked wrong is always told where.
+  claim if names_steps and result.verdict is :wrong(_, _) | :no_value(_) {
+    result.wrong_step is not none
   }
 
-  last = steps.last() else return Mark { verdict: :blank, slip: none }
-  finding = check(last, key, time_limit)
-  verdict = verdict_on(finding, time_limit)
-  if steps.size == 1 { return Mark { verdict, slip: none } }
+  if steps.find_where(step => step.has(':')) is some(at) { return Mark { verdict: :colon(at + 1) } }
 
-  for at, step in steps[..steps.size - 1] {
-    invariant every done in 0..at { is_right(steps[done], key) }
+  last = steps.last() else return Mark { verdict: :blank }
+  on_last = check(last, key, time_limit)
+  verdict = verdict_on(on_last, time_limit)
+  if steps.size == 1 { return Mark { verdict } }
 
-    if slip_in(check(step, key, time_limit), at + 1) is some(slip) { return Mark { verdict, slip } }
+  var step_to_check: Int? = none
+  for at, step in steps {
+    invariant at < steps.size or not on_last.shows_wrong()
+    invariant if step_to_check is some(number) { 1 <= number <= at }
+    invariant every done in 0..(step_to_check else at + 1) - 1 { is_right(steps[done], key) }
+    invariant every done in 0..at {
+      any check(checked) returned found { checked == steps[done] and not found.shows_wrong() }
+    }
+
+    finding = if at == steps.size - 1 { on_last } else { check(step, key, time_limit) }
+    if finding is :compared(_, :less | :greater) | :refused(:no_value(_, _)) {
+      return Mark { verdict, step_to_check, wrong_step: at + 1 }
+    }
+
+    if step_to_check is none and finding is not :compared(_, :equal) { step_to_check = at + 1 }
   }
 
-  Mark { verdict, slip: slip_in(finding, steps.size) }
+  Mark { verdict, step_to_check }
 }
 
 // How one step stands to the key. It's `stopped` if the work ended before there was a comparison.
@@ -131,6 +145,7 @@ spec fn Finding.shows_wrong(self) -> Bool {
 
 fn check(step: Str, key: Answer, time_limit: Duration) -> Finding {
   claim result.holds(step, key)
+  claim if result.shows_wrong() { is_wrong(step, key) }
 
   effort.contain(() => read_and_compare(step, key, time_limit) catch e { :refused(e) })
     else :stopped
@@ -159,6 +174,8 @@ fn verdict_on(last: Finding, time_limit: Duration) -> Verdict {
     if last.holds(step, key) { result.holds(step, key) }
   }
 
+  claim if result is :wrong(_, _) | :no_value(_) { last.shows_wrong() }
+
   match last {
     :compared(answer, :equal) =>
       effort.contain(() => verdict_on_equal(answer.expression, time_limit)) else :undecided
@@ -175,18 +192,4 @@ fn verdict_on_equal(step: Expression, time_limit: Duration) -> Verdict {
 
   search = effort.attempt(time_limit, () => simplicity.first_reason(step)) else return :undecided
   if search is some(reason) { :not_simplified(reason) } else { :right }
-}
-
-fn slip_in(finding: Finding, step_number: Int) -> Slip? {
-  match finding {
-    :compared(_, :equal) => none
-    :compared(_, :less | :greater) | :refused(:no_value(_, _)) => Slip {
-      step_number,
-      is_wrong: true,
-    }
-    :compared(_, :undecided) | :refused(:unreadable(_, _)) | :stopped => Slip {
-      step_number,
-      is_wrong: false,
-    }
-  }
 }

@@ -4,23 +4,23 @@ fn marked(written: Str, key: Str) -> Mark {
 }
 
 expect steps_of("= 1 + 1 = \u{a0} == 2 =") == ["1 + 1", "2"]
-expect marked("= =", "1") == Mark { verdict: :blank, slip: none }
+expect marked("= =", "1") == Mark { verdict: :blank }
 
-test "the last step gives the verdict, and the first that isn't shown equal is the slip" {
+test "the last step gives the verdict, and the first to check and first wrong are named" {
   kinds: List<Text> = ["2", "1", "1/0", "x"]
   picks = [each(0..4), each(0..4), each(0..4)]
   found = marked(picks.map(pick => kinds[pick]).join(" = "), "√4")
-  expect marked(kinds[picks[2]], "√4") == Mark { verdict: found.verdict, slip: none }
-  expect found.slip == picks
-    .find_where(pick => pick != 0)
-    .map(at => { Slip { step_number: at + 1, is_wrong: picks[at] != 3 } })
+  expect marked(kinds[picks[2]], "√4") == Mark { verdict: found.verdict }
+  wrong = picks.find_where(pick => pick is 1 | 2)
+  expect found.wrong_step == wrong.map(at => at + 1)
+  expect found.step_to_check == picks[..wrong else 3].find(3).map(at => at + 1)
 }
 
 test "a key that wasn't reduced makes no step right, and none wrong without a gap" {
   key = answers.read("√(5 + 2√6)")
   expect mark(["√2 + √3", "3"], key, forever)
-    is Mark { verdict: :wrong(_, true), slip: some(Slip { step_number: 1, is_wrong: false }) }
-  expect mark(["√(5 + 2√6)"], key, forever) == Mark { verdict: :undecided, slip: none }
+    is Mark { verdict: :wrong(_, true), step_to_check: some(1), wrong_step: some(2) }
+  expect mark(["√(5 + 2√6)"], key, forever) == Mark { verdict: :undecided }
 }
 
 // Comparing two such towers takes minutes, so that part is left to slow/deep_key.sh.

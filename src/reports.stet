@@ -2,7 +2,7 @@
 import ./answers { Answer }
 import ./class { Entry }
 import ./comparing { Verdict }
-import ./marking { Slip }
+import ./marking { Mark }
 import ./ordering { Ranking }
 
 pub data Report { lines: List<Text>, is_settled: Bool }
@@ -113,7 +113,7 @@ fn tally_of(entry: Entry) -> Tally {
 
 fn needs_checking(entry: Entry) -> Bool {
   tally_of(entry) == :check_by_hand
-    or entry is :student(_, mark, _) and mark.slip is some(slip) and not slip.is_wrong
+    or entry is :student(_, mark, _) and mark.step_to_check is not none
 }
 
 pub fn marked(entries: [Entry], is_quiet: Bool) -> Report {
@@ -129,14 +129,16 @@ fn line_for(entry: Entry) -> Text {
     :unreadable(line_number) => "line {line_number}: unreadable"
     :student(name, mark, same_as) => {
       likeness = if same_as is some(other) { ", same as {other}" } else { "" }
-      "{name}: {words_for(mark.verdict)}{likeness}{remark_on(mark.slip)}"
+      "{name}: {words_for(mark.verdict)}{likeness}{remarks_on(mark)}"
     }
   }
 }
 
-fn remark_on(slip: Slip?) -> Text {
-  some(Slip { step_number, is_wrong }) = slip else return ""
-  if is_wrong { "; step {step_number} is wrong" } else { "; check step {step_number}" }
+fn remarks_on(mark: Mark) -> Text {
+  var remarks = ""
+  if mark.step_to_check is some(number) { remarks.add("; check step {number}") }
+  if mark.wrong_step is some(number) { remarks.add("; step {number} is wrong") }
+  remarks
 }
 
 fn words_for(verdict: marking.Verdict) -> Text {

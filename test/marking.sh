@@ -29,7 +29,7 @@ right 1, not simplified 0, wrong 1, blank 0, check by hand 1' --time-limit 1s 0
 # What wasn't reduced is never the same as another answer, and as a step it has to be checked.
 printf '%s\n' "Ann: 1 + $tiny" "Bo: $tiny = 1 + $tiny" > class.txt
 expect 3 'Ann: wrong, too large
-Bo: wrong, too large; check step 1
+Bo: wrong, too large; check step 1; step 2 is wrong
 right 0, not simplified 0, wrong 2, blank 0, check by hand 0' --time-limit 500ms 0
 
 # around ANSWER_FILE
@@ -64,6 +64,11 @@ expect 3 "$only_bo_is_undecided" --time-limit 500ms 1
 expect 0 'Ann: right; step 100001 is wrong
 Bo: right
 right 2, not simplified 0, wrong 0, blank 0, check by hand 0' 1
+
+# They're all searched for a wrong one, however many have to be checked by hand.
+{ printf 'Ann:\r'; yes '  = x' | head -n 100000 | tr '\n' '\r'; printf '= 2\r= 1\r'; } > class.txt
+expect 3 'Ann: right; check step 1; step 100001 is wrong
+right 1, not simplified 0, wrong 0, blank 0, check by hand 0' 1
 
 # Comparing each of these wrong answers with every earlier one would take an hour.
 { seq -f 'a: √%g' 20000; seq -f 'b: 2√%g/2' 20000; } > class.txt
