@@ -617,3 +617,29 @@ test "the first wrong step is named, whatever comes before it" with scenarios {
     expect found.exit_code == if to_check is none and steps.last() != "x" { 0 } else { 3 }
   })
 }
+
+test "en dashes and no-break spaces are read, and shown as they were typed" with scenarios {
+  with_tool(() => {
+    input = """
+      Ann–Marie: 3√2\u{a0}+\u{a0}2√2 = 5\u{2009}√2
+      Bo: 7√2 – 2√2
+      Cy: –5√2
+      Di: 2\u{202f}1/2
+      """
+    expect run_command("mark '7√2 – 2√2' -", input: input) == printed(
+      [
+        "Ann–Marie: right",
+        "Bo: right, not simplified: terms to collect",
+        "Cy: wrong, too small",
+        "Di: unreadable: expected +, -, * or /",
+        "right 1, not simplified 1, wrong 1, blank 0, check by hand 1",
+      ],
+      3,
+    )
+    expect run_command("simplify -q '(√3\u{a0}–\u{a0}1)^–1'") == printed(["(1 + √3)/2"])
+    expect run_command("simplify '–\u{a0}√2'") == printed(["–\u{a0}√2", "= -√2"])
+    expect run_command("order -q '1\u{2009}– √2' –1") == printed(["  –1", "< 1\u{2009}– √2"])
+    expect run_command("compare 1 '1 – x'")
+      == refused(2, `can't read "1 – x" at column 5: expected a number, a bracket, √ or sqrt`)
+  })
+}
