@@ -58,4 +58,41 @@ test "a mistake is reported with its column" {
   expect grouped("(".repeat(2000)) == "column 501: it's nested too deeply"
 }
 
+// These are all of category Zs.
+const spaces: List<Text> = [
+  " ",
+  "\u{a0}",
+  "\u{1680}",
+  "\u{2000}",
+  "\u{2001}",
+  "\u{2002}",
+  "\u{2003}",
+  "\u{2004}",
+  "\u{2005}",
+  "\u{2006}",
+  "\u{2007}",
+  "\u{2008}",
+  "\u{2009}",
+  "\u{200a}",
+  "\u{202f}",
+  "\u{205f}",
+  "\u{3000}",
+]
+
+type Token = Int where 0 <= it < 12
+
+test "text is read alike with any space or minus sign, even if it's refused" (picks: List<Token>) {
+  tokens: List<Text> = [" ", "-", "2", " - 3", "1 ", ".", "√", "sqrt ", "(", ")", "/", "^"]
+  drawn = picks.map(pick => tokens[pick]).join("")
+  (space, minus) = (each(spaces), each("−", "–"))
+  for plain in [drawn, " - 2 ^ ( - 1 ) - √ 3 ( 1 - - 2 ) / - 4 ", "2 1/2", "1/2 √3"] {
+    expect grouped(plain.replace(" ", space).replace("-", minus)) == grouped(plain)
+  }
+}
+
+test "other dashes and invisible characters are refused" {
+  other = each("—", "‐", "\u{b}", "\u{85}", "\u{200b}", "\u{2028}", "\u{2029}", "\u{feff}")
+  expect grouped("3{other}+ 2") == "column 2: expected +, -, * or /"
+}
+
 test "any text is either read or refused" (text: Text) { _ = grouped(text) }

@@ -31,5 +31,10 @@ test "the standard form of the deepest key is read, though nothing else that dee
   standard = "(1 - {"√(".repeat(497)}√2{")".repeat(497)})/3"
   expect key.reduction?.form.text == standard
   expect verdict_on_equal(read(standard, key).expression, forever) == :right
+  for (space, minus) in [("\u{a0}", "-"), (" ", "−"), (" ", "–")] {
+    retyped = standard.replace(" ", space).replace("-", minus)
+    expect read(retyped, key).expression == read(standard, key).expression
+  }
+
   expect read("0 + {standard}", key) fails Refusal.unreadable(_, "it's nested too deeply")
 }

@@ -183,12 +183,19 @@ def laid_out(steps):
     return random.choice([""] + breaks[1:]) + steps[0] + "".join(random.choice(breaks) + x for x in steps[1:])
 
 
+def retyped(text):
+    """Writes each space and minus sign in any of the ways that mean the same."""
+    ways = {" ": "  \u00a0\u2009\u202f\u3000", "-": "--\u2212\u2013"}
+    return "".join(random.choice(ways.get(char, char)) for char in text)
+
+
 def check_class(key, others):
     pool = [key, standard_form(key), f"({key}) + 10^-40"] + others
     pool += [standard_form(text) for text in others if has_value(text)]
     answers = [[key]] + [random.choices(pool, k=random.randint(1, 3)) for _ in range(8)]
     wrong = []
-    for at, (steps, shown) in enumerate(zip(answers, marks(key, map(laid_out, answers)), strict=True)):
+    typed = [retyped(laid_out(steps)) for steps in answers]
+    for at, (steps, shown) in enumerate(zip(answers, marks(key, typed), strict=True)):
         symbols = [has_value(step) and symbol_between(step, key) for step in steps]
         if not symbols[-1]:
             expected = "no value"
