@@ -22,7 +22,8 @@ None.
 12. No student is marked right or wrong on another student's answer.
 13. Where a student with several steps is marked right or wrong, the first step that can be shown
     wrong is named, whatever comes before it.
-14. A class gets the same verdicts whether its lines end in LF, CR LF or CR.
+14. A class gets the same verdicts whether its lines end in LF, CR LF or CR, whichever spaces of
+    category Zs it has, and whether its minus signs are `-`, `−` or en dashes.
 
 ## Other rules
 - Exact bounds aren't "a rounded decimal". Order may be found from fractions that are known to lie
@@ -54,6 +55,8 @@ None.
   printed but that message. One that runs out of time or memory before that's found is left intact.
 - Up to 499 brackets and root signs can be open at once, and an exponent has to fit in 64 bits.
   `2^3^2` is refused.
+- An expression that's shown as typed keeps its own minus signs and Unicode spaces. Other dashes,
+  such as an em dash, and characters outside Zs, such as a zero-width space, are refused.
 
 ### Marking
 - The key is read and reduced before the file is opened. If it can't be reduced in time, bounds can
@@ -85,5 +88,6 @@ None.
 - `square factor` searches each root by itself. So it misses a prime above 1,000,000 that `simplify`
   only finds because another root shares it.
 - "A root of 0, of 1" goes by what's written, so the REASON for √(3 - 2) is `root unnests`.
-- A step that's written just as the key's standard form is read however deeply it's nested. That
-  form can have twice as many brackets and root signs open as the key does.
+- A step that's written just as the key's standard form, with any kind of space and minus sign, is
+  read however deeply it's nested. That form can have twice as many brackets and root signs open as
+  the key does.

@@ -2,6 +2,7 @@
 import big { Integer }
 import scan { Scanner }
 import system
+import unicode
 import ./fraction { Fraction }
 import ./reals/real { Real, whole }
 
@@ -79,10 +80,25 @@ const digits = ascii_set("0123456789")
 pub const usual_depth_limit = 500
 
 pub fn parse(text: Str, depth_limit: Size = usual_depth_limit) -> Expression {
-  var input = scan.new(text)
+  plain = with_plain_spaces_and_minuses(text)
+  var input = scan.new(plain)
   parse_all(edit input, depth_limit) catch e {
-    fail Unreadable { column: text[..e.offset].char_count() + 1, message: e.message }
+    fail Unreadable { column: plain[..e.offset].char_count() + 1, message: e.message }
   }
+}
+
+// Each character stays in its column.
+pub fn with_plain_spaces_and_minuses(text: Str) -> Text {
+  var plain = ""
+  for char in text.chars {
+    plain.push_char(match char {
+      '−' | '\u{2013}' => '-'  // The second is an en dash.
+      _ if char.is_space() and unicode.category(char) == :space_separator => ' '
+      else => char
+    })
+  }
+
+  plain
 }
 
 fn parse_all(edit input: Scanner, depth_limit: Size) -> Expression {
@@ -102,14 +118,12 @@ fn eat_any(edit input: Scanner, spellings: [Str]) -> Bool {
   false
 }
 
-fn eat_minus(edit input: Scanner) -> Bool { eat_any(edit input, ["-", "−"]) }
-
 fn parse_sum(edit input: Scanner, levels_left: Size) -> Expression {
   var terms: List<Expression> = [parse_product(edit input, levels_left)]
   loop {
     if input.eat_token("+") {
       terms.push(parse_product(edit input, levels_left))
-    } else if eat_minus(edit input) {
+    } else if input.eat_token("-") {
       terms.push(:negative(parse_product(edit input, levels_left)))
     } else {
       return if terms.size == 1 { terms.remove(0) } else { :sum(terms) }
@@ -145,7 +159,7 @@ fn parse_product(edit input: Scanner, levels_left: Size) -> Expression {
 fn parse_signed(edit input: Scanner, levels_left: Size) -> Expression {
   var is_negative = false
   loop {
-    if eat_minus(edit input) {
+    if input.eat_token("-") {
       is_negative = not is_negative
     } else if not input.eat_token("+") {
       break
@@ -163,7 +177,7 @@ fn parse_power(edit input: Scanner, levels_left: Size) -> Expression {
   if not eat_any(edit input, ["^", "**"]) { return base }
 
   has_bracket = input.eat_token("(")
-  is_negative = eat_minus(edit input)
+  is_negative = input.eat_token("-")
   written = input.eat_word(digits)
   if written.is_empty() or input.rest.starts_with(".") or has_bracket and not input.eat_token(")") {
     fail input.error("an exponent has to be a whole number")

@@ -165,7 +165,8 @@ fn read_and_compare(step: Str, key: Answer, time_limit: Duration) -> Finding {
 // A standard form writes √√2 as √(√2), so the key's can be twice as deep as any that's usually
 // read.
 fn read(step: Str, key: Answer) -> Answer {
-  is_standard_form = key.reduction is some(reduction) and step == reduction.form.text
+  is_standard_form = key.reduction is some(reduction)
+    and expression.with_plain_spaces_and_minuses(step) == reduction.form.text
   answers.read(step, expression.usual_depth_limit * if is_standard_form { 2 } else { 1 })
 }
 
