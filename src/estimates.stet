@@ -46,7 +46,6 @@ fn bounds_of(expression: Expression, scale: Scale) -> Bounds? {
       var total = Bounds.around(Fraction.from_int(0), scale)
       for at, term in terms {
         invariant total.contains(scale, sum_of(terms, at))
-        invariant every done in terms[..at] { done.has_value() }
 
         total = total.plus(try bounds_of(term, scale))
       }

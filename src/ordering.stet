@@ -59,7 +59,10 @@ fn Ranking.place_each(edit self, given: [Answer], are_reduced: Bool, time_limit:
   }
 
   for at, answer in given {
+    // The groups stay in order.
     invariant ascend(@groups, given)
+
+    // Each answer that has been placed is listed once more than it was.
     invariant every other: Size {
       is_placed = other < at and (given[other].reduction is not none) == are_reduced
       @times_listed(other) == (old self).times_listed(other) + if is_placed { 1 } else { 0 }
@@ -89,7 +92,6 @@ fn Ranking.place(edit self, at: Size, given: [Answer], time_limit: Duration) {
 
   var low = 0, high = @groups.size
   while low < high {
-    invariant 0 <= low <= high <= @groups.size
     invariant every below in 0..low { given[@groups[below][0]].real().is_below(given[at].real()) }
     invariant every above in high..@groups.size {
       given[at].real().is_below(given[@groups[above][0]].real())
@@ -111,6 +113,7 @@ fn Ranking.place(edit self, at: Size, given: [Answer], time_limit: Duration) {
         high = middle
       }
       :greater => {
+        // The earlier groups are below the middle one, which is below this answer.
         prove every below in 0..middle {
           given[@groups[below][0]].real().is_below(given[at].real())
         } by {

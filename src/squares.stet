@@ -69,8 +69,6 @@ pub fn split(number: Integer) -> Split {
   var found = Split { outside: Integer.from_int(1), primes: [], rest: number }
   var from = 2
   while not found.take_square_rest() {
-    invariant 2 <= from <= largest_tried + 1 and found.is_done_below(from)
-
     prime = next_prime_factor(found.rest, from) else break
     found.take_prime(prime)
     from = prime + 1
@@ -101,7 +99,6 @@ fn Split.take_prime(edit self, prime: Int) {
   while exact_quotient(@rest, square) is some(rest) {
     invariant @rest.value() > 0 and has_no_factor_below(@rest.value(), prime)
 
-    proof divisors.factor_has_no_factor(rest.value(), square.value(), prime)
     @outside = @outside.mul(factor)
     @rest = rest
   }

@@ -43,5 +43,7 @@ proof fn leaves_no_square(found: Split, root: Int) {
   inside = product(found.primes) * found.rest.value()
   prime = divisors.least_factor(root, 2)
   divides_at_most_once(found.primes, largest_tried + 1, found.rest.value(), prime)
+
+  // If the square of `root` divided it, so would the square of that prime.
   if divides(root * root, inside) { divisors.divides_chains(prime * prime, root * root, inside) }
 }

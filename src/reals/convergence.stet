@@ -96,6 +96,8 @@ proof fn root_step(x: Int, fine_x: Int, k: Int, c: Int) {
   mul_nonnegative(k, k)
   prove within(max(fine_x, 0) - k * k * max(x, 0), c * (k * k))
   mul_nonnegative(k, coarse + 1 + c)
+
+  // This bounds the finer root from above, and the next step from below.
   roots_keep_order(fine, k * (coarse + 1 + c))
   roots_keep_order(k * coarse, fine + 1 + c * k)
 }
@@ -180,6 +182,7 @@ pub proof fn reciprocal_converges(f: Formula) {
   require converges(f), not is_at_most(f, :whole(0))
   claim converges(:reciprocal(f))
 
+  // A positive number stays clear of zero, so its reciprocal is bounded.
   positive_is_clear(f)
   prove every c: Whole, t: Whole {
     if is_clear_of_zero(f, c.value, t.value) { converges(:reciprocal(f)) }

@@ -59,6 +59,7 @@ pub proof fn has_a_side(f: Formula) {
   require converges(f), not is_at_most(f, :whole(0))
   claim is_at_most(:whole(0), f)
 
+  // A number that isn't at most zero is clear of it, and so above it.
   prove every c: Whole, t: Whole {
     if is_clear_of_zero(f, c.value, t.value) { is_at_most(:whole(0), f) }
   } by {

@@ -150,7 +150,6 @@ pub proof fn wholes_agree(a: Int, b: Int) {
   claim whole(a).times(whole(b)) == whole(a * b)
   claim whole(a).is_at_most(whole(b)) == (a <= b)
 
-  whole_formula(a)
   sum_formula(whole(a), :whole(a), whole(b), :whole(b))
   limits.exactly_same(:sum(:whole(a), :whole(b)), :whole(a + b))
   are_equal(whole(a).plus(whole(b)), :sum(:whole(a), :whole(b)), whole(a + b), :whole(a + b))
@@ -250,7 +249,6 @@ pub proof fn order_is_total(x: Real, y: Real) {
   claim (x.is_at_most(y) and y.is_at_most(x)) == (x == y)
 
   (f, g, zero) = (x.formula, y.formula, Formula.whole(0))
-  if is_same(f, g) { are_equal(x, f, y, g) }
 
   difference = Formula.sum(f, :negative(g))
   convergence.negative_converges(g)
