@@ -74,11 +74,12 @@ fn entries_in(file: [u8]) -> List<Entry> {
   mark(file.split('\n').map(line => copy line), key[0], forever)
 }
 
-test "a heading changes nobody's mark, and isn't a student" (text: Text, bytes: List<u8>) {
+type Position = Int where 0 <= it <= 5
+
+test "a heading changes no mark, and isn't a student" (at: Position, text: Text, bytes: List<u8>) {
   lines = ["Ann: 3", "= 2√3", "", "Bo:", "Cy: 3"].map(line => copy line.bytes)
   indent = each("", " \t\u{a0}\u{3000}")
   title = each(bytes, concat([text]), concat(["= 2 ==="]), concat([" Di: 2√3"]))
-  at = each(0..=lines.size)
   key = answers.read_all(["√12"], shows_working: false, time_limit: forever)[0]
   found = mark(lines[..at] + [concat([indent, "==", title])] + lines[at..], key, forever)
   expect found.has(:unreadable(at + 1))
