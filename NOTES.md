@@ -1,10 +1,5 @@
 # Notes
 
-## Open questions about the spec
-- **Should a line that's joined on with no colon in it be flagged?** Only a colon shows that two lines
-  ran together, and `==` later in a line is an empty step. So if a file that ends in `Ann: 5√2`, with
-  no newline, is joined to one that begins `=== 2 ===`, she's marked wrong on the `2`, with exit code 0.
-
 ## Rules that must always hold
 1. A standard form, and each line of its working, has exactly the value of what I typed.
 2. Two answers are called equal only if they are, however close together they lie.
