@@ -1,29 +1,6 @@
 // These tests run the real main on a simulated machine.
-import server/scenarios { CommandResult, run_command, write_file }
-
-fn with_tool(scene: fn()) { scenarios.run(main, autostart: false, scene) }
-
-fn printed(lines: [Str], exit_code: u8 = 0) -> CommandResult {
-  CommandResult { exit_code, stdout: "{lines.join("\n")}\n" }
-}
-
-fn refused(exit_code: u8, message: Str) -> CommandResult {
-  CommandResult { exit_code, stderr: "surd: {message}\n" }
-}
-
-test "simplify prints the standard form, after the working" with scenarios {
-  with_tool(() => {
-    expect run_command("simplify ' 1/2  + 1/3'")
-      == printed(["1/2 + 1/3", "  collect like terms: 1/2 + 1/3 = 5/6", "= 5/6"])
-    expect run_command("simplify -q '1/2 + 1/3'") == printed(["5/6"])
-    expect run_command("simplify '-sqrt(2)'") == printed(["-sqrt(2)", "= -√2"])
-    expect run_command("simplify √1000039000207000297") == printed([
-      "√1000039000207000297",
-      "  note: a number under a root is too large to factor, and may still have a square factor",
-      "= √1000039000207000297",
-    ])
-  })
-}
+import server/scenarios { run_command, write_file }
+import ./commands/running { printed, refused, with_tool }
 
 test "an expression that can't be read, or has no value, is refused" with scenarios {
   with_tool(() => {
@@ -34,62 +11,6 @@ test "an expression that can't be read, or has no value, is refused" with scenar
     expect run_command("simplify '√(1 - √2)'")
       == refused(1, "√(1 - √2) has no value: it takes the square root of 1 - √2, which is negative")
     expect run_command("simplify").exit_code == 2
-  })
-}
-
-test "compare shows both standard forms, and why they are or aren't equal" with scenarios {
-  with_tool(() => {
-    expect run_command("compare '1/(√2 - 1)' '√(3 + 2√2)'") == printed([
-      "1/(√2 - 1)",
-      "  multiply top and bottom by 1 + √2: 1/(√2 - 1) = (1 + √2)/1",
-      "= 1 + √2",
-      "",
-      "√(3 + 2√2)",
-      "  unnest, to the nonnegative root: √(3 + 2√2) = √((1 + √2)²) = 1 + √2",
-      "= 1 + √2",
-      "",
-      "first - second = 0",
-      "equal: 1/(√2 - 1) = √(3 + 2√2)",
-    ])
-    expect run_command("compare √2+√3 √10") == printed([
-      "√2+√3",
-      "= √2 + √3",
-      "",
-      "√10",
-      "= √10",
-      "",
-      "first - second = √2 + √3 - √10",
-      "  make both sides positive: √2 + √3 < √10",
-      "  square them: 5 + 2√6 < 10",
-      "  make both sides positive: 2√6 < 5",
-      "  square them: 24 < 25",
-      "  the sign is plain: -1 < 0",
-      "less: √2+√3 < √10",
-    ])
-    expect run_command("compare -q -√2 -√3") == printed(["greater"])
-    expect run_command("compare 1/0 1/0") == refused(1, "1/0 has no value: it divides by zero")
-  })
-}
-
-test "order lists each size once, with its standard form" with scenarios {
-  with_tool(() => {
-    expect run_command("order √10 '√(5+2√6)' -√8 22/7 √3+√2")
-      == printed(["  -√8 = -2√2", "< 22/7", "< √(5+2√6) = √3+√2 = √2 + √3", "< √10"])
-    expect run_command("order -q √8 2 2√2") == printed(["  2", "< √8 = 2√2"])
-    expect run_command("order 1 0^0")
-      == refused(1, "0^0 has no value: it raises zero to the power 0")
-    expect run_command("order").exit_code == 2
-  })
-}
-
-test "order says which standard form may still have a square factor" with scenarios {
-  with_tool(() => {
-    expect run_command("order √1000039000207000297 1000003√1000033 10^10") == printed([
-      "  √1000039000207000297 = 1000003√1000033",
-      "  note: a number under a root is too large to factor, and may still have a square factor",
-      "< 10^10 = 10000000000",
-    ])
-    expect run_command("order -q √1000039000207000297") == printed(["  √1000039000207000297"])
   })
 }
 
