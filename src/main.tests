@@ -11,7 +11,20 @@ test "an expression that can't be read, or has no value, is refused" with scenar
       == refused(1, "1/(√4 - 2) has no value: it divides by zero")
     expect run_command("simplify '√(1 - √2)'")
       == refused(1, "√(1 - √2) has no value: it takes the square root of 1 - √2, which is negative")
+    expect run_command("compare √2 '0 × √(3 - √10)'") == refused(
+      1,
+      "0 × √(3 - √10) has no value: it takes the square root of 3 - √10, which is negative",
+    )
     expect run_command("simplify").exit_code == 2
+  })
+}
+
+test "every expression is read before any is worked out" with scenarios {
+  with_tool(() => {
+    expect run_command("order 1/0 6/2√3") == refused(
+      2,
+      `can't read "6/2√3" at column 4: use brackets to show whether this is in the denominator`,
+    )
   })
 }
 

@@ -119,3 +119,37 @@ test "a root times a fraction is simplified, even if the fraction's top is 1" wi
     ])
   })
 }
+
+test "a multiplier's reason depends on how it's written, and not just on its value" with scenarios {
+  with_tool(() => {
+    input = """
+      Ann: √2 × 1/1
+      Bo: -(√2 × -1)/1
+      Cy: √2 + √3 × 0/2
+      Di: (√2 + √2 × 1)/2
+      Ed: √2 × 0.5 + √2/2
+      Flo: 2(√2/2)
+      Gus: 1.0√2
+        = = √2 × 2/2
+       : √2
+      = √2
+      Hal: 1.0√2
+      """
+    expect run_command("mark √2 -", input: input) == printed(
+      [
+        "Ann: right, not simplified: fraction cancels",
+        "Bo: right, not simplified: fraction cancels",
+        "Cy: right, not simplified: terms to collect",
+        "Di: right, not simplified: arithmetic left",
+        "Ed: right, not simplified: terms to collect",
+        "Flo: right, not simplified: arithmetic left",
+        "Gus: right, not simplified: fraction cancels",
+        "line 9: unreadable",
+        "line 10: unreadable",
+        "Hal: right",
+        "right 1, not simplified 7, wrong 0, blank 0, check by hand 2",
+      ],
+      3,
+    )
+  })
+}

@@ -15,3 +15,17 @@ test "simplify prints the standard form, after the working" with scenarios {
     ])
   })
 }
+
+test "simplify works through each term, and then collects them" with scenarios {
+  with_tool(() => {
+    expect run_command("simplify '√(3/8) + 2/(√5 - 1) - √(6 - 2√5)'") == printed([
+      "√(3/8) + 2/(√5 - 1) - √(6 - 2√5)",
+      "  clear the denominator under the root: √(3/8) = √24/8 = √6/4",
+      "  multiply top and bottom by 1 + √5: 2/(√5 - 1) = (2 + 2√5)/4",
+      "  divide: (2 + 2√5)/4 = (1 + √5)/2",
+      "  unnest, to the nonnegative root: √(6 - 2√5) = √((√5 - 1)²) = √5 - 1",
+      "  collect like terms: √6/4 + (1 + √5)/2 - (√5 - 1) = (6 - 2√5 + √6)/4",
+      "= (6 - 2√5 + √6)/4",
+    ])
+  })
+}
