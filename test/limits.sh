@@ -2,35 +2,29 @@
 # Runs the built program, $PROGRAM, on work that's too large to finish, on very long input, and with
 # nowhere to write.
 set -eu
-
-# expect CODE LAST_LINE ARGUMENT...
-# Nothing may be written to standard error.
-expect() {
-  expected="$1 $2"
-  shift 2
-  code=0
-  "$PROGRAM" "$@" > out 2> err || code=$?
-  actual="$code $(tail -n 1 out; cat err)"
-  if [ "$actual" != "$expected" ]; then
-    echo "expected: $expected" | cut -c 1-300
-    echo "but got:  $actual" | cut -c 1-300
-    exit 1
-  fi
-}
+. "$(dirname "$0")/expect.sh"
 
 huge='(1+√2)^999999999999'
 tiny='(√2-1)^999999999999'
 
 # What can't be reduced is left intact, and isn't called unequal to something that it equals.
 expect 3 "$huge" simplify -q --time-limit 200ms "$huge"
-expect 3 '  left as it is: reducing it ran out of time (see --time-limit) or memory' \
+expect_last_line 3 '  left as it is: reducing it ran out of time (see --time-limit) or memory' \
   simplify --time-limit 200ms "$huge"
-expect 3 "undecided: $tiny ? 1/$huge" compare --time-limit 200ms "$tiny" "1/$huge"
+expect_last_line 3 "undecided: $tiny ? 1/$huge" compare --time-limit 200ms "$tiny" "1/$huge"
 expect 3 undecided compare -q --time-limit 200ms "$tiny" 0
-expect 0 "less: $tiny < 1" compare --time-limit 500ms "$tiny" 1
-expect 3 "? $tiny" order -q --time-limit 500ms "$tiny" 1 0
+expect 3 "(√2 - 1)^999999999999
+  left as it is: reducing it ran out of time (see --time-limit) or memory
+
+0
+= 0
+
+the algebra couldn't be finished, and bounds found no gap, so they may be equal
+undecided: (√2 - 1)^999999999999 ? 0" compare --time-limit 500ms '(√2 - 1)^999999999999' 0
+expect_last_line 0 "less: $tiny < 1" compare --time-limit 500ms "$tiny" 1
+expect_last_line 3 "? $tiny" order -q --time-limit 500ms "$tiny" 1 0
 expect 3 "? $tiny/0" order -q --time-limit 200ms "$tiny/0"
-expect 0 '< 2√500' order -q $(seq -f '2√%g' 500 -1 1) $(seq -f '√%g' 1 1999)
+expect_last_line 0 '< 2√500' order -q $(seq -f '2√%g' 500 -1 1) $(seq -f '√%g' 1 1999)
 
 # Running out of memory is as quiet as running out of time, and the next attempt has its own share.
 # A small process reaches its limit sooner. slow/memory.sh tries the full 2 GiB.
