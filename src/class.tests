@@ -1,6 +1,9 @@
+import ./sample_answers { reduced }
+
+fn entries_of(lines: [List<u8>]) -> List<Entry> { mark(lines, reduced("√12"), forever) }
+
 fn marks_of(lines: [List<u8>]) -> List<Mark> {
-  key = answers.read_all(["√12"], shows_working: false, time_limit: forever)
-  mark(lines, key[0], forever).filter_map(entry => {
+  entries_of(lines).filter_map(entry => {
     if entry is :student(_, found, _) { found } else { none }
   })
 }
@@ -69,10 +72,7 @@ test "an answer gets the same verdict on several lines as on one" (students: Stu
   expect found == entries_in(single) and found.size == students.size
 }
 
-fn entries_in(file: [u8]) -> List<Entry> {
-  key = answers.read_all(["√12"], shows_working: false, time_limit: forever)
-  mark(file.split('\n').map(line => copy line), key[0], forever)
-}
+fn entries_in(file: [u8]) -> List<Entry> { entries_of(file.split('\n').map(line => copy line)) }
 
 type Position = Int where 0 <= it <= 5
 
@@ -80,8 +80,7 @@ test "a heading changes no mark, and isn't a student" (at: Position, text: Text,
   lines = ["Ann: 3", "= 2√3", "", "Bo:", "Cy: 3"].map(line => copy line.bytes)
   indent = each("", " \t\u{a0}\u{3000}")
   title = each(bytes, concat([text]), concat(["= 2 ==="]), concat([" Di: 2√3"]))
-  key = answers.read_all(["√12"], shows_working: false, time_limit: forever)[0]
-  found = mark(lines[..at] + [concat([indent, "==", title])] + lines[at..], key, forever)
+  found = entries_of(lines[..at] + [concat([indent, "==", title])] + lines[at..])
   expect found.has(:unreadable(at + 1))
-  expect found == mark(lines[..at] + [concat(["Question 2"])] + lines[at..], key, forever)
+  expect found == entries_of(lines[..at] + [concat(["Question 2"])] + lines[at..])
 }

@@ -1,7 +1,6 @@
-fn marked(written: Str, key: Str) -> Mark {
-  given = answers.read_all([key], shows_working: false, time_limit: forever)
-  mark(steps_of(written), given[0], forever)
-}
+import ./sample_answers { reduced }
+
+fn marked(written: Str, key: Str) -> Mark { mark(steps_of(written), reduced(key), forever) }
 
 expect steps_of("= 1 + 1 = \u{a0} == 2 =") == ["1 + 1", "2"]
 expect marked("= =", "1") == Mark { verdict: :blank }
@@ -26,8 +25,7 @@ test "a key that wasn't reduced makes no step right, and none wrong without a ga
 // Comparing two such towers takes minutes, so that part is left to slow/deep_key.sh.
 test "the standard form of the deepest key is read, though nothing else that deep is" {
   set_time_limit(120s)
-  written = "(1 - {"√".repeat(498)}2)/3"
-  key = answers.read_all([written], shows_working: false, time_limit: forever)[0]
+  key = reduced("(1 - {"√".repeat(498)}2)/3")
   standard = "(1 - {"√(".repeat(497)}√2{")".repeat(497)})/3"
   expect key.reduction?.form.text == standard
   expect verdict_on_equal(read(standard, key).expression, forever) == :right

@@ -1,6 +1,4 @@
-fn reduced(text: Str) -> Answer {
-  answers.read_all([text], shows_working: false, time_limit: forever)[0]
-}
+import ./sample_answers { disguised_roots, reduced }
 
 // Names each answer by its position, and returns the name that each is the same as, or a dash.
 fn matches_of(given: [Answer]) -> Text {
@@ -16,15 +14,11 @@ fn matches_of(given: [Answer]) -> Text {
 type Square = Int where 0 <= it <= 5
 
 test "each answer is matched with the first that equals it" (squares: List<Square>) {
-  given = List.filled_by(squares.size, at => {
-    reduced(if at % 2 == 0 { "√{squares[at] * 4}/2" } else { "√{squares[at] * 3}/√3" })
-  })
-
   expected = List.filled_by(squares.size, at => {
     if squares[..at].find(squares[at]) is some(first) { "{first}" } else { "-" }
   })
 
-  expect matches_of(given) == expected.join("")
+  expect matches_of(disguised_roots(squares)) == expected.join("")
 }
 
 test "a square factor that wasn't found doesn't keep equal answers apart" {
