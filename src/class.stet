@@ -8,7 +8,7 @@ import ./mistakes { Mistakes }
 pub type Entry = unreadable(line_number: Int) | student(name: Text, mark: Mark, same_as: Text?)
 
 // Returns an entry for each student, and for each other line that isn't blank.
-pub fn mark(take lines: List<List<u8>>, key: Answer, time_limit: Duration) -> List<Entry> {
+pub fn mark_all(take lines: List<List<u8>>, key: Answer, time_limit: Duration) -> List<Entry> {
   var entries = List<Entry>(), mistakes = Mistakes()
   for line in layout.join(lines) {
     (name, written) = name_and_answer(line.bytes) else {

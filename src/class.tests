@@ -1,6 +1,6 @@
 import ./sample_answers { reduced }
 
-fn entries_of(lines: [List<u8>]) -> List<Entry> { mark(lines, reduced("√12"), forever) }
+fn entries_of(lines: [List<u8>]) -> List<Entry> { mark_all(lines, reduced("√12"), forever) }
 
 fn marks_of(lines: [List<u8>]) -> List<Mark> {
   entries_of(lines).filter_map(entry => {

@@ -39,14 +39,15 @@ pub data Squaring {
   last_difference: Text,
 }
 
-pub type Verdict = cancels | squared(Squaring) | apart(Gap) | undecided
+// How the first answer stands to the second, with the evidence for it.
+pub type Comparison = cancels | squared(Squaring) | apart(Gap) | undecided
 
 // Squaring is how it's done by hand, but it can go round in circles or make a long sum longer. Past
 // these limits, a fraction between the two is the shorter proof.
 const max_rounds = 8
 const max_terms_to_square = 6
 
-pub fn Verdict.relation(self) -> Relation {
+pub fn Comparison.relation(self) -> Relation {
   match self {
     :cancels => :equal
     :undecided => :undecided
@@ -55,7 +56,7 @@ pub fn Verdict.relation(self) -> Relation {
   }
 }
 
-pub spec fn Verdict.holds(self, first: Real, second: Real) -> Bool {
+pub spec fn Comparison.holds(self, first: Real, second: Real) -> Bool {
   match self {
     :cancels => first == second
     :undecided => true
@@ -69,7 +70,7 @@ pub spec fn Verdict.holds(self, first: Real, second: Real) -> Bool {
 }
 
 // Algebra settles every comparison that it has time for.
-pub fn compare(first: Answer, second: Answer, time_limit: Duration) -> Verdict {
+pub fn compare(first: Answer, second: Answer, time_limit: Duration) -> Comparison {
   // An answer that wasn't reduced is never called unequal without a gap to show for it.
   claim if first.reduction is none or second.reduction is none { result is :apart(_) | :undecided }
   claim result.holds(first.real(), second.real())
@@ -89,11 +90,11 @@ pub fn relation(first: Answer, second: Answer, time_limit: Duration) -> Relation
   // Only a gap can place an answer that wasn't reduced, and a gap never shows equality.
   claim if first.reduction is none or second.reduction is none { result is not :equal }
 
-  verdict = by_bounds(first, second, time_limit) else by_algebra(first, second, time_limit)
-  (verdict else :undecided).relation()
+  comparison = by_bounds(first, second, time_limit) else by_algebra(first, second, time_limit)
+  (comparison else :undecided).relation()
 }
 
-fn by_bounds(first: Answer, second: Answer, time_limit: Duration) -> Verdict? {
+fn by_bounds(first: Answer, second: Answer, time_limit: Duration) -> Comparison? {
   search = try effort.attempt(time_limit, () => {
     estimates.gap_between(first.expression, second.expression)
   })
@@ -101,7 +102,7 @@ fn by_bounds(first: Answer, second: Answer, time_limit: Duration) -> Verdict? {
   :apart(try search)
 }
 
-fn by_algebra(first: Answer, second: Answer, time_limit: Duration) -> Verdict? {
+fn by_algebra(first: Answer, second: Answer, time_limit: Duration) -> Comparison? {
   claim result is not some(:undecided)
   claim first.reduction is none or second.reduction is none or effort.attempt called
 
@@ -109,7 +110,7 @@ fn by_algebra(first: Answer, second: Answer, time_limit: Duration) -> Verdict? {
   effort.attempt(time_limit, () => compare_values(first.expression, second.expression))
 }
 
-fn compare_values(first: Expression, second: Expression) -> Verdict {
+fn compare_values(first: Expression, second: Expression) -> Comparison {
   claim first.has_value() and second.has_value()
   claim result is not :undecided and result.holds(first.real(), second.real())
 
@@ -122,7 +123,7 @@ fn compare_values(first: Expression, second: Expression) -> Verdict {
   }
 }
 
-fn compare_numbers(a: Number, b: Number) -> Verdict {
+fn compare_numbers(a: Number, b: Number) -> Comparison {
   claim result is not :undecided and result.holds(a.real(), b.real())
 
   difference = a.minus(b)

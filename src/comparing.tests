@@ -1,13 +1,13 @@
 import ./samples { Sample }
 
-fn verdict_on(first: Str, second: Str) -> Verdict {
+fn comparison_of(first: Str, second: Str) -> Comparison {
   compare_values(expression.parse(first), expression.parse(second))
 }
 
 // Also checks that swapping the two gives the opposite relation.
 fn relation_of(first: Str, second: Str) -> Relation {
-  found = verdict_on(first, second).relation()
-  expect Int(verdict_on(second, first).relation()) == 2 - Int(found)
+  found = comparison_of(first, second).relation()
+  expect Int(comparison_of(second, first).relation()) == 2 - Int(found)
   found
 }
 
@@ -37,7 +37,7 @@ test "answers that floating point can't tell apart are ordered" {
 expect relation_of("√(3 - 2√2)", "1 - √2") == :greater
 
 test "a long sum is told apart by a fraction" {
-  :apart(gap) = verdict_on("√2 + √3 + √5 + √7", "√11 + √13 + 1.1") else panic("expected a gap")
+  :apart(gap) = comparison_of("√2 + √3 + √5 + √7", "√11 + √13 + 1.1") else panic("expected a gap")
   expect gap.is_first_less == false and "{gap.between}" == "289/36"
 }
 

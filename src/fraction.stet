@@ -11,8 +11,8 @@ pub type Fraction { pub readonly top: Integer, pub readonly bottom: Integer }
 
 pub Fraction is Equal
 
-// Returns true if `fraction` has the value top / bottom.
-pub spec fn has_value(fraction: Fraction, top: Int, bottom: Int) -> Bool {
+// Returns true if `fraction` equals top / bottom.
+pub spec fn equals_ratio(fraction: Fraction, top: Int, bottom: Int) -> Bool {
   fraction.top.value() * bottom == top * fraction.bottom.value()
 }
 
@@ -73,7 +73,7 @@ pub fn Fraction.from_int(number: Int) -> Fraction { Fraction.whole(Integer.from_
 
 pub fn Fraction.new(top: Integer, bottom: Integer) -> Fraction {
   require not bottom.is_zero()
-  claim has_value(result, top.value(), bottom.value())
+  claim equals_ratio(result, top.value(), bottom.value())
   claim result.real() == ratio(top.value(), bottom.value()) by {
     algebra.ratios_are_equal(result.top.value(), result.bottom.value(), top.value(), bottom.value())
   }
@@ -109,7 +109,7 @@ pub fn Fraction.is_zero(self) -> Bool {
 pub fn Fraction.is_whole(self) -> Bool { @bottom.to_int() == 1 }
 
 pub fn Fraction.negated(self) -> Fraction {
-  claim has_value(result, -@top.value(), @bottom.value())
+  claim equals_ratio(result, -@top.value(), @bottom.value())
   claim result.is_in_lowest_terms() == @is_in_lowest_terms()
   claim result.real() == @real().negated() by {
     algebra.ratio_negated(@top.value(), @bottom.value())
@@ -119,7 +119,7 @@ pub fn Fraction.negated(self) -> Fraction {
 }
 
 pub fn Fraction.plus(self, other: Fraction) -> Fraction {
-  claim has_value(
+  claim equals_ratio(
     result,
     @top.value() * other.bottom.value() + other.top.value() * @bottom.value(),
     @bottom.value() * other.bottom.value(),
@@ -132,7 +132,11 @@ pub fn Fraction.plus(self, other: Fraction) -> Fraction {
 }
 
 pub fn Fraction.times(self, other: Fraction) -> Fraction {
-  claim has_value(result, @top.value() * other.top.value(), @bottom.value() * other.bottom.value())
+  claim equals_ratio(
+    result,
+    @top.value() * other.top.value(),
+    @bottom.value() * other.bottom.value(),
+  )
   claim result.real() == @real().times(other.real()) by {
     algebra.ratios_multiply(@top.value(), @bottom.value(), other.top.value(), other.bottom.value())
   }
@@ -142,7 +146,7 @@ pub fn Fraction.times(self, other: Fraction) -> Fraction {
 
 pub fn Fraction.reciprocal(self) -> Fraction {
   require not @is_zero()
-  claim has_value(result, @bottom.value(), @top.value())
+  claim equals_ratio(result, @bottom.value(), @top.value())
   claim result.real().times(@real()) == real.whole(1) by {
     algebra.ratio_inverted(@top.value(), @bottom.value())
   }

@@ -52,7 +52,7 @@ fn run(options: Options) -> Report {
     }
     :mark(key, file) => {
       given = answers.read_all([key.text()], shows_working: false, time_limit: time_limit)
-      reports.marked(class.mark(read_lines(file), given[0], time_limit), quiet)
+      reports.marked(class.mark_all(read_lines(file), given[0], time_limit), quiet)
     }
   }
 }

@@ -1,8 +1,8 @@
 // Words what each command prints.
 import ./answers { Answer }
 import ./class { Entry }
-import ./comparing { Verdict }
-import ./marking { Mark }
+import ./comparing { Comparison }
+import ./marking { Mark, Verdict }
 import ./ordering { Ranking }
 
 pub data Report { lines: List<Text>, is_settled: Bool }
@@ -33,21 +33,21 @@ fn working_of(answer: Answer) -> List<Text> {
   lines
 }
 
-pub fn compared(first: Answer, second: Answer, verdict: Verdict, is_quiet: Bool) -> Report {
-  relation = verdict.relation()
+pub fn compared(first: Answer, second: Answer, comparison: Comparison, is_quiet: Bool) -> Report {
+  relation = comparison.relation()
   is_settled = relation != :undecided
   if is_quiet { return Report { lines: [relation.name], is_settled } }
 
   var lines = List<Text>()
   for answer in [first, second] { lines.append(working_of(answer) + [""]) }
-  lines.append(evidence_for(verdict))
+  lines.append(evidence_for(comparison))
   lines.push("{relation.name}: {first.written} {relation.symbol} {second.written}")
   Report { lines, is_settled }
 }
 
-fn evidence_for(verdict: Verdict) -> List<Text> {
-  symbol = verdict.relation().symbol
-  match verdict {
+fn evidence_for(comparison: Comparison) -> List<Text> {
+  symbol = comparison.relation().symbol
+  match comparison {
     :cancels => ["first - second = 0"]
     :undecided => [
       "the algebra couldn't be finished, and bounds found no gap, so they may be equal",
@@ -141,7 +141,7 @@ fn remarks_on(mark: Mark) -> Text {
   remarks
 }
 
-fn words_for(verdict: marking.Verdict) -> Text {
+fn words_for(verdict: Verdict) -> Text {
   match verdict {
     :right => "right"
     :not_simplified(reason) => "right, not simplified: {reason.words}"

@@ -4,7 +4,7 @@ import ./fraction { Fraction }
 import ./number { Number }
 import ./roots { Roots }
 import ./squares
-import ./terms { Term }
+import ./terms { WrittenTerm }
 
 pub table Reason      | words: Str {
   root_in_denominator | "root in a denominator"
@@ -48,21 +48,21 @@ fn divides_by_root(expression: Expression) -> Bool {
 fn has_root(expression: Expression) -> Bool { expression.has_part(part => part is :root(_)) }
 
 // Under a root, each multiplier is whole.
-fn has_square_factor(sum: [Term]) -> Bool {
+fn has_square_factor(sum: [WrittenTerm]) -> Bool {
   sum.any(term => {
     not term.radicand.is_empty()
       and (shares_square(term.radicand) or has_square_factor(term.radicand))
   })
 }
 
-fn shares_square(radicand: [Term]) -> Bool {
+fn shares_square(radicand: [WrittenTerm]) -> Bool {
   shared = measure_of(radicand)
   is_just_one = radicand is [only] and only.radicand.is_empty() and shared == Fraction.from_int(1)
   shared.is_zero() or is_just_one or squares.split(shared.top).outside.to_int() != 1
 }
 
 // Returns the largest fraction of which all the multipliers are whole multiples.
-fn measure_of(sum: [Term]) -> Fraction {
+fn measure_of(sum: [WrittenTerm]) -> Fraction {
   var measure = Fraction.from_int(0)
   for term in sum { measure = measure.common_measure(term.multiplier) }
   measure
@@ -72,7 +72,7 @@ fn measure_of(sum: [Term]) -> Fraction {
 data Survey { value: Number, levels: Int, can_unnest: Bool, can_collect: Bool }
 
 // This works out each root once, however deep it is.
-fn survey(sum: [Term], edit known: Roots) -> Survey {
+fn survey(sum: [WrittenTerm], edit known: Roots) -> Survey {
   var values = List<Number>(), levels = 0, can_unnest = false, can_collect = false
   for term in sum {
     var value: Number = :fraction(term.multiplier)
