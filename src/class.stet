@@ -1,5 +1,4 @@
-// Marks a whole class, from a line NAME: ANSWER for each student, and any that carry it on.
-import unicode
+// Marks a whole class, and says who gave the same wrong answer.
 import ./answers { Answer }
 import ./layout
 import ./marking { Mark }
@@ -10,13 +9,14 @@ pub type Entry = unreadable(line_number: Int) | student(name: Text, mark: Mark, 
 // Returns an entry for each student, and for each other line that isn't blank.
 pub fn mark_all(take lines: List<List<u8>>, key: Answer, time_limit: Duration) -> List<Entry> {
   var entries = List<Entry>(), mistakes = Mistakes()
-  for line in layout.join(lines) {
-    (name, written) = name_and_answer(line.bytes) else {
-      entries.push(:unreadable(line.number))
+  for passage in layout.join(lines) {
+    student = passage.student() else {
+      entries.push(:unreadable(passage.line_number))
       continue
     }
 
-    found = marking.mark(marking.steps_of(written), key, time_limit)
+    name = printable(student.name)
+    found = marking.mark(student.steps, key, time_limit)
     var same_as: Text? = none
     if found.verdict is :wrong(answer, _) {
       same_as = mistakes.first_equal_to(answer, time_limit)
@@ -27,12 +27,6 @@ pub fn mark_all(take lines: List<List<u8>>, key: Answer, time_limit: Duration) -
   }
 
   entries
-}
-
-fn name_and_answer(line: [u8]) -> (Text, Str)? {
-  (before, after) = (try line.utf8()).cut(':')
-  name = unicode.trim(before)
-  if name.is_empty() or name.starts_with("=") { none } else { (printable(name), try after) }
 }
 
 // On a terminal, a control character in one name could rub out another student's verdict.

@@ -1,3 +1,4 @@
+import unicode
 import ./sample_answers { reduced }
 
 fn entries_of(lines: [List<u8>]) -> List<Entry> { mark_all(lines, reduced("√12"), forever) }

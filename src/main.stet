@@ -5,6 +5,7 @@ import system
 import ./answers
 import ./class
 import ./comparing
+import ./layout
 import ./ordering
 import ./reports { Report }
 
@@ -52,19 +53,10 @@ fn run(options: Options) -> Report {
     }
     :mark(key, file) => {
       given = answers.read_all([key.text()], shows_working: false, time_limit: time_limit)
-      reports.marked(class.mark_all(read_lines(file), given[0], time_limit), quiet)
+      lines = layout.read_lines(io.reader_or_stdin(file.path()))
+      reports.marked(class.mark_all(lines, given[0], time_limit), quiet)
     }
   }
-}
-
-// Each line comes without its LF, CR LF or CR, and the first without a byte-order mark.
-fn read_lines(file: cli.FileOrDash) -> List<List<u8>> {
-  var lines = List<List<u8>>()
-  io.reader_or_stdin(file.path()).each_line(up_to_lf => {
-    for line in up_to_lf.split('\r') { lines.push(line) }
-  })
-
-  lines
 }
 
 fn complain(exit_code: u8, message: Str) -> u8 {

@@ -1,5 +1,4 @@
 // Marks one student's answer. Nothing here can see another student's.
-import unicode
 import ./answers { Answer, Refusal }
 import ./comparing { Relation }
 import ./effort
@@ -54,10 +53,6 @@ pub spec fn Verdict.holds(self, last: Str, key: Answer) -> Bool {
     :undecided => true
     :blank | :colon(_) => false
   }
-}
-
-pub fn steps_of(written: Str) -> List<Str> {
-  written.split('=').map(step => unicode.trim(step)).filter(step => not step.is_empty())
 }
 
 pub fn mark(steps: [Str], key: Answer, time_limit: Duration) -> Mark {

@@ -1,8 +1,8 @@
+import ./layout { steps_of }
 import ./sample_answers { reduced }
 
 fn marked(written: Str, key: Str) -> Mark { mark(steps_of(written), reduced(key), forever) }
 
-expect steps_of("= 1 + 1 = \u{a0} == 2 =") == ["1 + 1", "2"]
 expect marked("= =", "1") == Mark { verdict: :blank }
 
 test "the last step gives the verdict, and the first to check and first wrong are named" {
