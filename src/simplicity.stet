@@ -23,7 +23,9 @@ pub fn first_reason(step: Expression) -> Reason? {
     return :fraction_under_root
   }
 
-  written = terms.of(step) else return :arithmetic_left
+  if terms.has_arithmetic(step) { return :arithmetic_left }
+
+  written = terms.of(step)
   if has_square_factor(written) { return :square_factor }
 
   found = roots.with_roots(
@@ -98,10 +100,6 @@ fn survey(sum: [WrittenTerm], edit known: Roots) -> Survey {
 fn is_fraction_that_cancels(expression: Expression) -> Bool {
   :product(_, rest) = expression else return false
   divisor = rest.first_where(factor => factor.is_divisor) else return false
-  denominator = measure_of_part(divisor.value).top
-  denominator.to_int() == 1 or measure_of_part(expression).bottom != denominator
-}
-
-fn measure_of_part(part: Expression) -> Fraction {
-  measure_of(terms.of(part) else panic("no arithmetic is left in any part"))
+  denominator = measure_of(terms.of(divisor.value)).top
+  denominator.to_int() == 1 or measure_of(terms.of(expression)).bottom != denominator
 }
