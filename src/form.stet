@@ -66,7 +66,7 @@ fn piece_of(term: Term) -> Piece {
 // out.
 fn nested_piece(term: Term, radicand: Number) -> Piece {
   var inner = pieces_of(term.factor.primitive().squared().times(radicand))
-  measure = measure_of(inner)
+  measure = fraction.measure_of(inner, piece => piece.coefficient)
   (top, bottom) = (squares.split(measure.top), squares.split(measure.bottom))
   pulled_out = Fraction(top.outside, bottom.outside.mul(bottom.inside()))
   scale = pulled_out.times(pulled_out).reciprocal()
@@ -83,15 +83,9 @@ fn nested_piece(term: Term, radicand: Number) -> Piece {
   }
 }
 
-fn measure_of(pieces: [Piece]) -> Fraction {
-  var measure = Fraction.from_int(0)
-  for piece in pieces { measure = measure.common_measure(piece.coefficient) }
-  measure
-}
-
 fn write(pieces: [Piece]) -> Text {
   if pieces.is_empty() { return "0" }
-  denominator = Fraction.whole(measure_of(pieces).bottom)
+  denominator = Fraction.whole(fraction.measure_of(pieces, piece => piece.coefficient).bottom)
   var sum = ""
   for at, piece in pieces {
     multiple = piece.coefficient.times(denominator).top

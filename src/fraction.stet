@@ -159,6 +159,13 @@ pub fn Fraction.common_measure(self, other: Fraction) -> Fraction {
   Fraction(gcd(@top.mul(other.bottom), other.top.mul(@bottom)), @bottom.mul(other.bottom))
 }
 
+// Returns the common measure of the items' fractions, or 0 if there are none.
+pub fn measure_of<T>(items: [T], fraction_of: fn(T) -> read Fraction) -> Fraction {
+  var measure = Fraction.from_int(0)
+  for item in items { measure = measure.common_measure(fraction_of(item)) }
+  measure
+}
+
 pub Fraction is Shown {
   fn text(self) -> Text {
     if @is_whole() { "{@top}" } else { "{@top}/{@bottom}" }

@@ -8,6 +8,7 @@ expect "{over(1, 6).plus(over(5, 6))}" == "1"
 expect "{over(-2, 3).times(over(9, 4))}" == "-3/2"
 expect "{over(-2, 3).reciprocal()}" == "-3/2"
 expect "{over(-4, 3).common_measure(over(6, 5))}" == "2/15"
+expect measure_of([over(-4, 3), over(0, 1), over(6, 5)], part => part) == over(2, 15)
 
 test "fractions with the same value are ==" (top: i32, bottom: i32, scale: i32) {
   if bottom == 0 or scale == 0 { return }

@@ -58,16 +58,13 @@ fn has_square_factor(sum: [WrittenTerm]) -> Bool {
 }
 
 fn shares_square(radicand: [WrittenTerm]) -> Bool {
-  shared = measure_of(radicand)
+  shared = measure_of_multipliers(radicand)
   is_just_one = radicand is [only] and only.radicand.is_empty() and shared == Fraction.from_int(1)
   shared.is_zero() or is_just_one or squares.split(shared.top).outside.to_int() != 1
 }
 
-// Returns the largest fraction of which all the multipliers are whole multiples.
-fn measure_of(sum: [WrittenTerm]) -> Fraction {
-  var measure = Fraction.from_int(0)
-  for term in sum { measure = measure.common_measure(term.multiplier) }
-  measure
+fn measure_of_multipliers(sum: [WrittenTerm]) -> Fraction {
+  fraction.measure_of(sum, term => term.multiplier)
 }
 
 // What working out a sum shows. `levels` counts its levels of roots as they were written.
@@ -100,6 +97,6 @@ fn survey(sum: [WrittenTerm], edit known: Roots) -> Survey {
 fn is_fraction_that_cancels(expression: Expression) -> Bool {
   :product(_, rest) = expression else return false
   divisor = rest.first_where(factor => factor.is_divisor) else return false
-  denominator = measure_of(terms.of(divisor.value)).top
-  denominator.to_int() == 1 or measure_of(terms.of(expression)).bottom != denominator
+  denominator = measure_of_multipliers(terms.of(divisor.value)).top
+  denominator.to_int() == 1 or measure_of_multipliers(terms.of(expression)).bottom != denominator
 }
