@@ -25,24 +25,9 @@ pub spec fn has_no_factor_below(n: Int, end: Int) -> Bool {
 
 pub spec fn is_prime(n: Int) -> Bool { n >= 2 and has_no_factor_below(n, n) }
 
-pub proof fn divides_multiple(divisor: Int, n: Int, factor: Int) {
-  require n >= 0, factor >= 0, divides(divisor, n)
-  claim divides(divisor, n * factor)
-}
-
 pub proof fn divides_chains(a: Int, b: Int, n: Int) {
   require n >= 0, divides(a, b), divides(b, n)
   claim divides(a, n)
-}
-
-pub proof fn factor_has_no_factor(n: Int, factor: Int, end: Int) {
-  require n >= 0, factor >= 0, has_no_factor_below(n * factor, end)
-  claim has_no_factor_below(n, end)
-}
-
-pub proof fn least_factor_is_prime(n: Int, factor: Int) {
-  require n >= 0, factor >= 2, divides(factor, n), has_no_factor_below(n, factor)
-  claim is_prime(factor)
 }
 
 // A number that has a factor has one no larger than its square root.

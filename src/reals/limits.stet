@@ -73,12 +73,6 @@ pub proof fn product_commutes(f: Formula, g: Formula) {
   close_is_same(:product(f, g), :product(g, f), 2)
 }
 
-// Multiplying by a whole number just multiplies the approximations.
-pub proof fn scaled_by_whole(n: Int, a: Int, s: Int) {
-  require s >= 1
-  claim within(scaled(n * s, a, s) - n * a, 1)
-}
-
 pub proof fn product_with_one(f: Formula) { claim is_same(:product(:whole(1), f), f) }
 
 pub proof fn product_of_wholes(a: Int, b: Int) {
