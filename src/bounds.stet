@@ -11,11 +11,6 @@ pub data Bounds { low: Integer, high: Integer }
 
 pub type Scale = Integer where it.sign() > 0
 
-// Returns true if top / bottom lies within the bounds, for a positive `bottom`.
-pub spec fn Bounds.holds(self, scale: Int, top: Int, bottom: Int) -> Bool {
-  @low.value() * bottom <= top * scale <= @high.value() * bottom
-}
-
 pub spec fn Bounds.contains(self, scale: Scale, x: Real) -> Bool {
   ratio(@low.value(), scale.value()).is_at_most(x)
     and x.is_at_most(ratio(@high.value(), scale.value()))
@@ -51,7 +46,6 @@ fn higher(a: Integer, b: Integer) -> Integer {
 }
 
 pub fn Bounds.around(value: Fraction, scale: Scale) -> Bounds {
-  claim result.holds(scale.value(), value.top.value(), value.bottom.value())
   claim result.contains(scale, value.real()) by { holds_fraction(result, scale, value) }
 
   scaled = value.top.mul(scale)

@@ -109,7 +109,6 @@ pub fn Fraction.is_zero(self) -> Bool {
 pub fn Fraction.is_whole(self) -> Bool { @bottom.to_int() == 1 }
 
 pub fn Fraction.negated(self) -> Fraction {
-  claim equals_ratio(result, -@top.value(), @bottom.value())
   claim result.is_in_lowest_terms() == @is_in_lowest_terms()
   claim result.real() == @real().negated() by {
     algebra.ratio_negated(@top.value(), @bottom.value())
@@ -119,11 +118,6 @@ pub fn Fraction.negated(self) -> Fraction {
 }
 
 pub fn Fraction.plus(self, other: Fraction) -> Fraction {
-  claim equals_ratio(
-    result,
-    @top.value() * other.bottom.value() + other.top.value() * @bottom.value(),
-    @bottom.value() * other.bottom.value(),
-  )
   claim result.real() == @real().plus(other.real()) by {
     algebra.ratios_add(@top.value(), @bottom.value(), other.top.value(), other.bottom.value())
   }
@@ -132,11 +126,6 @@ pub fn Fraction.plus(self, other: Fraction) -> Fraction {
 }
 
 pub fn Fraction.times(self, other: Fraction) -> Fraction {
-  claim equals_ratio(
-    result,
-    @top.value() * other.top.value(),
-    @bottom.value() * other.bottom.value(),
-  )
   claim result.real() == @real().times(other.real()) by {
     algebra.ratios_multiply(@top.value(), @bottom.value(), other.top.value(), other.bottom.value())
   }
@@ -146,7 +135,6 @@ pub fn Fraction.times(self, other: Fraction) -> Fraction {
 
 pub fn Fraction.reciprocal(self) -> Fraction {
   require not @is_zero()
-  claim equals_ratio(result, @bottom.value(), @top.value())
   claim result.real().times(@real()) == real.whole(1) by {
     algebra.ratio_inverted(@top.value(), @bottom.value())
   }

@@ -2,10 +2,12 @@
 part of bounds
 
 proof fn holds_fraction(found: Bounds, scale: Scale, value: Fraction) {
-  require found.holds(scale.value(), value.top.value(), value.bottom.value())
+  spec (top, bottom) = (value.top.value(), value.bottom.value())
+
+  require found.low.value() * bottom <= top * scale.value() <= found.high.value() * bottom
+
   claim found.contains(scale, value.real())
 
-  (top, bottom) = (value.top.value(), value.bottom.value())
   algebra.ratios_compare(found.low.value(), scale.value(), top, bottom)
   algebra.ratios_compare(top, bottom, found.high.value(), scale.value())
 }
