@@ -129,6 +129,8 @@ fn compare_numbers(a: Number, b: Number) -> Comparison {
   difference = a.minus(b)
   proof algebra.minus_undoes_plus(a.real(), b.real())
   proof algebra.order_by_difference(a.real(), b.real())
+
+  // The difference's sign gives the order the other way round too.
   proof algebra.order_by_difference(b.real(), a.real())
   if difference.is_zero() { return :cancels }
   if square_repeatedly(difference) is some(squaring) { return :squared(squaring) }

@@ -117,6 +117,7 @@ fn Ranking.place(edit self, at: Size, given: [Answer], time_limit: Duration) {
         prove every below in 0..middle {
           given[@groups[below][0]].real().is_below(given[at].real())
         } by {
+          // This mirrors the case above.
           algebra.below_chains(
             given[@groups[below][0]].real(),
             given[@groups[middle][0]].real(),

@@ -28,6 +28,8 @@ proof fn holds_sum(a: Bounds, b: Bounds, scale: Scale, x: Real, y: Real) {
   claim x.plus(y).is_at_most(ratio(a.high.value() + b.high.value(), scale.value()))
 
   s = scale.value()
+
+  // The low ends add over one scale, as the high ends do.
   algebra.like_ratios_add(a.low.value(), b.low.value(), s)
   algebra.like_ratios_add(a.high.value(), b.high.value(), s)
   algebra.sums_keep_order(ratio(a.low.value(), s), x, ratio(b.low.value(), s), y)

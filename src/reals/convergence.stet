@@ -93,9 +93,6 @@ proof fn root_step(x: Int, fine_x: Int, k: Int, c: Int) {
   claim within(floor_root(fine_x) - k * floor_root(x), (c + 1) * k)
 
   (coarse, fine) = (floor_root(x), floor_root(fine_x))
-  mul_nonnegative(k, k)
-  prove within(max(fine_x, 0) - k * k * max(x, 0), c * (k * k))
-  mul_nonnegative(k, coarse + 1 + c)
 
   // This bounds the finer root from above, and the next step from below.
   roots_keep_order(fine, k * (coarse + 1 + c))
